@@ -1,0 +1,162 @@
+// Reads a braid word as people type it, and expands its powers and groups into single symbols.
+import ./braid { Index, Symbol, max_crossings }
+
+// A range of bytes in a line.
+pub data Span { start: Int, end: Int }
+
+// One symbol of the expanded word, and the text that it came from.
+pub data Written { symbol: Symbol, source: Span }
+
+pub type Problem =
+  | unexpected(text: Text)
+  | missing_index
+  | bad_index
+  | missing_power
+  | unclosed_group
+  | second_equals
+  | too_long
+  | too_deep
+
+pub data Mistake { problem: Problem, source: Span }
+
+const generator_names: [Str] = [`\sigma`, "sigma", "σ", "s"]
+const identity_names: [Str] = ["e", "ε"]
+const separators: [Str] = [" ", "\t", "\r", "\u{a0}", "*", "·", "⋅", `\cdot`, `\,`]
+const primes: [Str] = ["'", "’", "′"]
+const plain_digits: [Str] = ["0", "1", "2", "3", "4", "5", "6", "7", "8", "9"]
+pub const lowered_digits: [Str] = ["₀", "₁", "₂", "₃", "₄", "₅", "₆", "₇", "₈", "₉"]
+const raised_digits: [Str] = ["⁰", "¹", "²", "³", "⁴", "⁵", "⁶", "⁷", "⁸", "⁹"]
+
+// Reads a line such as "= (s1 s2^-1)^3", and fails with the first Mistake in it.
+pub fn parse(line: Str) -> List<Written> {
+  var reader = Reader { line }
+  reader.skip_separators()
+  _ = reader.eat("=")
+
+  // Books write 1 for the identity. Among other symbols, a 1 is more likely to be a slip.
+  if reader.rest().trim() == "1" { return [] }
+
+  word = reader.product() catch TooDeep(_) { fail reader.mistake_since(0, :too_deep) }
+  if not reader.rest().is_empty() { fail reader.unexpected() }
+  word
+}
+
+// Repeats a word, or for a negative exponent its inverse, which is read backward.
+fn power(word: [Written], exponent: Int) -> List<Written> {
+  require -1000 <= exponent <= 1000
+  claim result.size == word.size * exponent.abs()
+
+  once: List<Written> = if exponent < 0 { inverted(word) } else { word }
+  var repeated = List<Written>()
+  for _ in 0..exponent.abs() { repeated.extend(once) }
+  repeated
+}
+
+fn inverted(word: [Written]) -> List<Written> {
+  claim result.size == word.size
+  claim every at in 0..word.size {
+    result[at].symbol == word[word.size - 1 - at].symbol.inverse()
+  }
+
+  word.reversed().map(written => Written { ..written, symbol: written.symbol.inverse() })
+}
+
+type Reader { line: Str, at: Int = 0 }
+
+// Reads factors up to the end of the line or of the group.
+fn Reader.product(edit self) -> List<Written> {
+  max_depth 40
+
+  var word = List<Written>()
+  loop {
+    @skip_separators()
+    if @rest().is_empty() or @rest().starts_with(")") { return word }
+    start = @at
+    word.append(@factor())
+    if word.size > max_crossings { fail @mistake_since(start, :too_long) }
+  }
+}
+
+fn Reader.factor(edit self) -> List<Written> {
+  start = @at
+  if @eat_any(generator_names) {
+    symbol = Symbol { index: @index(start) }
+    exponent = @exponent(start)
+    return power([Written { symbol, source: Span { start, end: @at } }], exponent)
+  }
+
+  if @eat_any(identity_names) { return power([], @exponent(start)) }
+  if not @eat("(") { fail @unexpected() }
+
+  group = @product()
+  if not @eat(")") { fail @mistake_since(start, :unclosed_group) }
+  power(group, @exponent(start))
+}
+
+// Reads 2, ₂, _2 or _{2}.
+fn Reader.index(edit self, start: Int) -> Index {
+  is_braced = @eat("_") and @eat("\{")
+  number = @number(plain_digits)
+    else @number(lowered_digits)
+    else fail @mistake_since(start, :missing_index)
+  if is_braced and not @eat("}") { fail @mistake_since(start, :missing_index) }
+  Index.of(number) else fail @mistake_since(start, :bad_index)
+}
+
+// Reads ^-2, ^{-2}, ^(-2), ⁻² or a prime. With none of those, the exponent is 1.
+fn Reader.exponent(edit self, start: Int) -> Int {
+  if @eat_any(primes) { return -1 }
+  if @eat("⁻") {
+    return -(@number(raised_digits) else fail @mistake_since(start, :missing_power))
+  }
+
+  if not @eat("^") { return @number(raised_digits) else 1 }
+
+  closer = if @eat("\{") { "}" } else if @eat("(") { ")" } else { "" }
+  is_negative = @eat_any(["-", "−"])
+  size = @number(plain_digits) else fail @mistake_since(start, :missing_power)
+  if not @eat(closer) { fail @mistake_since(start, :missing_power) }
+  if is_negative { -size } else { size }
+}
+
+// Any number over `max_crossings` is too large to use, so one just over it stands for them all.
+fn Reader.number(edit self, digits: [Str]) -> Int? {
+  var number: Int? = none
+  loop {
+    digit = digits.find_where(text => @rest().starts_with(text)) else return number
+    @at += digits[digit].size
+    number = min((number else 0) * 10 + digit, max_crossings + 1)
+  }
+}
+
+fn Reader.rest(self) -> Str { @line[@at..] }
+
+fn Reader.eat(edit self, text: Str) -> Bool {
+  if not @rest().starts_with(text) { return false }
+  @at += text.size
+  true
+}
+
+fn Reader.eat_any(edit self, texts: [Str]) -> Bool {
+  for text in texts {
+    if @eat(text) { return true }
+  }
+
+  false
+}
+
+fn Reader.skip_separators(edit self) {
+  while @eat_any(separators) {}
+}
+
+fn Reader.mistake_since(self, start: Int, problem: Problem) -> Mistake {
+  Mistake { problem, source: Span { start, end: @at } }
+}
+
+fn Reader.unexpected(self) -> Mistake {
+  text = @rest().first_chars(1)
+  Mistake {
+    problem: if text == "=" { :second_equals } else { :unexpected(text) },
+    source: Span { start: @at, end: @at + text.size },
+  }
+}

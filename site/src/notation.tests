@@ -1,0 +1,76 @@
+import ./spelling { printed, typed }
+
+fn symbols(line: Str) -> List<Symbol> { parse(line).map(written => written.symbol) }
+
+fn expanded(line: Str) -> Text { typed(symbols(line)) }
+
+// The problem with a line, and the text that's blamed for it.
+fn complaint(line: Str) -> (Problem, Text)? {
+  _ = parse(line) catch mistake {
+    return (mistake.problem, line[mistake.source.start..mistake.source.end])
+  }
+
+  none
+}
+
+test "a word can be typed, pasted from a book or pasted from LaTeX" {
+  line = each(
+    "s1 s2^-1 s11",
+    "= s1*s2'*s11",
+    "s1s2^(-1)s_11",
+    "σ₁σ₂⁻¹σ₁₁",
+    "σ1 · σ2^−1 · e · sigma11",
+    `\sigma_1\sigma_{2}^{-1}\cdot\sigma_{11}`,
+  )
+  expect expanded(line) == "s1 s2^-1 s11"
+}
+
+test "powers and groups are expanded" {
+  expect expanded("s1^3 s2⁻²") == "s1 s1 s1 s2^-1 s2^-1"
+  expect expanded("(s1 s2')^2") == "s1 s2^-1 s1 s2^-1"
+  expect expanded("(s1 s2' s3)^-1") == "s3^-1 s2 s1^-1"
+  expect expanded("((s1 s2)' s3)^-2") == "s3^-1 s1 s2 s3^-1 s1 s2"
+}
+
+test "the identity has no symbols" {
+  expect symbols(each("e", "ε", "1", " = 1 ", "()", "s1^0", "e^99999999999999999999")).is_empty()
+}
+
+test "each symbol remembers the text that it came from" {
+  line = "σ₁² (s2 s3')^-1"
+  sources = parse(line).map(written => Text(line[written.source.start..written.source.end]))
+  expect sources == ["σ₁²", "σ₁²", "s3'", "s2"]
+}
+
+test "a mistake is named and located" {
+  expect complaint("s1 đ") == (:unexpected("đ"), "đ")
+  expect complaint("s1 1") == (:unexpected("1"), "1")
+  expect complaint("s1^2^3") == (:unexpected("^"), "^")
+  expect complaint("s1)") == (:unexpected(")"), ")")
+  expect complaint("s1 s") == (:missing_index, "s")
+  expect complaint("s0") == (:bad_index, "s0")
+  expect complaint("s12") == (:bad_index, "s12")
+  expect complaint("s2 s1^-") == (:missing_power, "s1^-")
+  expect complaint("s2 (s1") == (:unclosed_group, "(s1")
+  expect complaint("s1 = s1") == (:second_equals, "=")
+}
+
+test "a word has at most 300 symbols, however it's written" {
+  expect symbols("(s1 s2)^150").size == 300
+  expect complaint("(s1 s2)^150 s1") == (:too_long, "s1")
+  expect complaint("s1^99999999999999999999") == (:too_long, "s1^99999999999999999999")
+  expect complaint("((s1^300)^300)^300") == (:too_long, "(s1^300)^300")
+  expect complaint("(".repeat(5000)) is some((:too_deep, _))
+}
+
+test "a word that's written out reads back the same" (word: List<Symbol>) {
+  if word.size > max_crossings { return }
+  expect symbols(typed(word)) == word
+  expect symbols(printed(word)) == word
+}
+
+test "any text is read, or blamed on a part of itself" (pieces: List<u8>, noise: Text) {
+  choices = ["s", "σ", "1", "₂", "^", "-", "⁻", "²", "(", ")", "\{", "}", "_", "'", " ", "e", "="]
+  _ = complaint(pieces.map(piece => choices[Int(piece) % choices.size]).join(""))
+  _ = complaint(noise)
+}

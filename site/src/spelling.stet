@@ -1,0 +1,20 @@
+// Writes braid words out, a symbol at a time.
+import ./braid { Symbol }
+import ./notation { lowered_digits }
+
+// As it's typed: "s1 s2^-1".
+pub fn typed(word: [Symbol]) -> Text {
+  if word.is_empty() { return "e" }
+  word.map(symbol => "s{symbol.index}{if symbol.is_inverse { "^-1" } else { "" }}").join(" ")
+}
+
+// As a book prints it: "σ₁ σ₂⁻¹".
+pub fn printed(word: [Symbol]) -> Text {
+  if word.is_empty() { return "e" }
+  word.map(printed_symbol).join(" ")
+}
+
+pub fn printed_symbol(symbol: Symbol) -> Text {
+  tens = if symbol.index >= 10 { lowered_digits[symbol.index / 10] } else { "" }
+  "σ{tens}{lowered_digits[symbol.index % 10]}{if symbol.is_inverse { "⁻¹" } else { "" }}"
+}
