@@ -46,7 +46,7 @@ fn power(word: [Written], exponent: Int) -> List<Written> {
   require -1000 <= exponent <= 1000
   claim result.size == word.size * exponent.abs()
 
-  once: List<Written> = if exponent < 0 { inverted(word) } else { word }
+  once: List<Written> = if exponent < 0 { inverted(word) } else { copy word }
   var repeated = List<Written>()
   for _ in 0..exponent.abs() { repeated.extend(once) }
   repeated
