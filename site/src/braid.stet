@@ -36,3 +36,15 @@ pub fn strands_needed(word: [Symbol]) -> StrandCount {
   for symbol in word { needed = max(needed, symbol.index + 1) }
   needed
 }
+
+// The row in which a strand leaves this crossing's column, if it came in by `row`.
+pub fn Symbol.carry(self, row: Int) -> Int {
+  if row == @upper_row() { @lower_row() } else if row == @lower_row() { @upper_row() } else { row }
+}
+
+// The strand that's in `row` at the end of `word`, found by tracing it back to the start.
+pub spec fn strand_in(word: [Symbol], row: Int) -> Int {
+  last = word.last() else return row
+  earlier = if row == last.index { row - 1 } else if row == last.index - 1 { row + 1 } else { row }
+  strand_in(word[..word.size - 1], earlier)
+}
