@@ -1,0 +1,95 @@
+// A derivation has a word on each line, and each line claims to follow from the one before.
+import ./braid { StrandCount, Symbol, strands_needed }
+import ./moves { Move, find_move, is_move_at, is_one_move }
+import ./notation { Mistake, Span, Written }
+
+pub type Reading = word(List<Written>) | mistake(Mistake)
+
+// `number` counts every line of the text from 1, and `span` is where this one is in that text.
+pub data Line { key number: Size, span: Span, comment: Text, reading: Reading }
+
+pub fn Line.word(self) -> List<Symbol>? {
+  :word(written) = @reading else return none
+  written.map(it => it.symbol)
+}
+
+// A verdict is about a step, and not about the braids. Two lines may be the same braid however many
+// moves apart they are, so there's no verdict that they differ.
+pub type Verdict =
+  | accepted(Move)
+  // The same symbols, written another way. That's no move, but it leaves no gap either.
+  | restated
+  | rejected
+  // One of the two lines can't be read.
+  | unchecked
+
+pub spec fn is_fair(verdict: Verdict, before: List<Symbol>?, after: List<Symbol>?) -> Bool {
+  (some(one), some(other)) = (before, after) else return verdict is :unchecked
+  match verdict {
+    :accepted(move) => is_one_move(one, other) and is_move_at(one, other, move.kind, move.at)
+    :restated => one == other
+    :rejected => one != other and not is_one_move(one, other)
+    :unchecked => false
+  }
+}
+
+fn judge(before: List<Symbol>?, after: List<Symbol>?) -> Verdict {
+  claim is_fair(result, before, after)
+
+  (some(one), some(other)) = (before, after) else return :unchecked
+  if find_move(one, other) is some(move) { return :accepted(move) }
+  if one == other { :restated } else { :rejected }
+}
+
+// `verdicts[i]` is about the step from `lines[i]` to `lines[i + 1]`.
+pub type Derivation { pub readonly lines: List<Line>, pub readonly verdicts: List<Verdict> }
+  claim @verdicts.size == max(@lines.size - 1, 0)
+  claim every step, verdict in @verdicts {
+    is_fair(verdict, @lines[step].word(), @lines[step + 1].word())
+  }
+
+pub fn Derivation.new(text: Str) -> Derivation {
+  lines = read_lines(text)
+  steps = max(lines.size - 1, 0)
+  verdicts = List.filled_by(steps, step => judge(lines[step].word(), lines[step + 1].word()))
+  Derivation { lines, verdicts }
+}
+
+// All that a derivation can show is that its first and last lines are equal. With a gap, it shows
+// nothing.
+pub type Conclusion = no_steps | equal(moves: Int) | gap(step: Int)
+
+pub fn Derivation.conclusion(self) -> Conclusion {
+  spec is_unbroken = every step in 0..@lines.size - 1 { follows(@lines[step], @lines[step + 1]) }
+  claim (result is :equal(_)) == (@lines.size >= 2 and is_unbroken)
+
+  if @verdicts.is_empty() { return :no_steps }
+  if @verdicts.find_where(it => it is :rejected | :unchecked) is some(step) { return :gap(step) }
+  :equal(@verdicts.count(it => it is :accepted(_)))
+}
+
+pub spec fn follows(before: Line, after: Line) -> Bool {
+  (some(one), some(other)) = (before.word(), after.word()) else return false
+  one == other or is_one_move(one, other)
+}
+
+// Equal braids have the same number of strands, so all the lines share one.
+pub fn Derivation.strands_needed(self) -> StrandCount {
+  strands_needed(@lines.flat_map(line => line.word() else []))
+}
+
+// Lines that have no word yet are left out. That includes a lone "=", which is about to get one.
+fn read_lines(text: Str) -> List<Line> {
+  var lines = List<Line>(), start = 0
+  for index, whole in text.split('\n').list() {
+    span = Span { start, end: start + whole.size }
+    start = span.end + 1
+    (source, comment) = whole.cut('#')
+    if source.trim() is "" | "=" { continue }
+
+    reading: Reading = :word(notation.parse(source)) catch mistake { :mistake(mistake) }
+    lines.push(Line { number: index + 1, span, comment: (comment else "").trim(), reading })
+  }
+
+  lines
+}

@@ -1,0 +1,41 @@
+fn verdicts(text: Str) -> List<Text> {
+  Derivation(text).verdicts.map(verdict => match verdict {
+    :accepted(move) => "{move.kind.name} at {move.at}"
+    :restated => "restated"
+    :rejected => "rejected"
+    :unchecked => "unchecked"
+  })
+}
+
+test "each step is judged against the line before it" {
+  text = "s1 s2 s1 s2'\n= s2 s1 s2 s2'\n= s2 s1\n= (s2 s1)^1"
+  expect verdicts(text) == ["slide at 0", "cancel at 2", "restated"]
+  expect Derivation(text).conclusion() == :equal(2)
+}
+
+test "a step between equal braids is rejected if it takes two moves, and later steps still count" {
+  text = "s1 s2 s1 s2'\ns2 s1\ns2 s1 s1 s1'"
+  expect verdicts(text) == ["rejected", "insert at 2"]
+  expect Derivation(text).conclusion() == :gap(0)
+}
+
+test "a line that can't be read isn't stepped over" {
+  text = "s1 s3\ns3 s1\ns3 x\ns1 s3"
+  expect verdicts(text) == ["commute at 0", "unchecked", "unchecked"]
+  expect Derivation(text).conclusion() == :gap(1)
+}
+
+test "blank lines and comments keep their numbers, but aren't steps" {
+  lines = Derivation("# σ\n\ns1 # Hopf's half\n = \ns2").lines
+  expect lines.map(line => (line.number, line.span.start, line.span.end))
+    == [(3, 6, 22), (5, 27, 29)]
+  expect lines[0].comment == "Hopf's half"
+}
+
+test "one line, or none, concludes nothing" {
+  expect Derivation(each("", "s1", "x")).conclusion() == :no_steps
+}
+
+test "the line with the most strands decides for them all" {
+  expect Derivation("s1\ns1 s4 s4'\ns9 x").strands_needed() == 5
+}
