@@ -1,0 +1,44 @@
+import ./helpers { Sketch, word, word_of }
+import ./tracing { read_crossings }
+
+fn expect_a_faithful_drawing(weave: Weave, bend: F64) {
+  diagram = Diagram(weave, bend)
+  seen = read_crossings(diagram.strands)
+  expect seen.size == weave.word.size
+  for at, crossing in weave.crossings {
+    nearest = seen.min_by(it => it.at.minus(diagram.crossings[at]).length().ordered_bits())
+      else panic("there's a crossing")
+
+    // A break is read as a straight line, so on a bend it's a little inside the curve that's
+    // hidden.
+    expect nearest.at.minus(diagram.crossings[at]).length() < clearance / 2.0
+    expect (nearest.over, nearest.under) == (crossing.over, crossing.under)
+    expect nearest.sign == crossing.symbol.sign()
+  }
+}
+
+type Quarters = Int where 0 <= it <= 4
+
+test "each symbol is drawn as one crossing of its sign, however far the band is bent" (
+  sketch: Sketch,
+  quarters: Quarters,
+) {
+  set_time_limit(120s)
+  expect_a_faithful_drawing(Weave(word_of(sketch), 5), F64(quarters) / 4.0)
+}
+
+test "so it is with the fewest crossings and the most strands" {
+  line = each("e", "s1", "s11'", "s1^2", "s11^2 s1'", "(s1 s2 s3 s4 s5 s6 s7 s8 s9 s10 s11')^2")
+  expect_a_faithful_drawing(Weave(word(line), 12), each(0.0, 1.0))
+}
+
+test "the ring joins each strand's end to the start of the row that it arrives in" (
+  sketch: Sketch,
+) {
+  weave = Weave(word_of(sketch), 5)
+  strands = Diagram(weave, 1.0).strands
+  for row, strand in weave.arrivals {
+    end = strands[strand].last()?.last() else panic("a strand has an end")
+    expect end.minus(strands[row][0][0]).length() < 0.01
+  }
+}
