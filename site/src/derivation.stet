@@ -93,3 +93,8 @@ fn read_lines(text: Str) -> List<Line> {
 
   lines
 }
+
+// The line that's shown while the caret is on line `number`, which may be blank.
+pub fn Derivation.position_near(self, number: Int) -> Int {
+  @lines.find_last_where(line => line.number <= number) else 0
+}

@@ -41,6 +41,13 @@ pub fn parse(line: Str) -> List<Written> {
   word
 }
 
+// The symbols that come before a line's first mistake, so that there's something to draw while a
+// word is half typed.
+pub fn readable_start(line: Str) -> List<Symbol> {
+  written = parse(line) catch mistake { return readable_start(line[..mistake.source.start]) }
+  written.map(it => it.symbol)
+}
+
 // Repeats a word, or for a negative exponent its inverse, which is read backward.
 fn power(word: [Written], exponent: Int) -> List<Written> {
   require -1000 <= exponent <= 1000

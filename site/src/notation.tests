@@ -55,6 +55,11 @@ test "a mistake is named and located" {
   expect complaint("s1 = s1") == (:second_equals, "=")
 }
 
+test "the start of a half-typed word can be read" {
+  expect typed(readable_start("s1 s2^2 s")) == "s1 s2 s2"
+  expect typed(readable_start("s3 (s1 (s2 x")) == "s3"
+}
+
 test "a word has at most 300 symbols, however it's written" {
   expect symbols("(s1 s2)^150").size == 300
   expect complaint("(s1 s2)^150 s1") == (:too_long, "s1")
@@ -73,4 +78,5 @@ test "any text is read, or blamed on a part of itself" (pieces: List<u8>, noise:
   choices = ["s", "σ", "1", "₂", "^", "-", "⁻", "²", "(", ")", "\{", "}", "_", "'", " ", "e", "="]
   _ = complaint(pieces.map(piece => choices[Int(piece) % choices.size]).join(""))
   _ = complaint(noise)
+  _ = readable_start(noise)
 }

@@ -1,0 +1,32 @@
+// Draws a diagram's strands as ropes, inside an <svg>.
+import ./band { Point }
+import ./diagram { Arc, Diagram }
+
+// `inks` has the number of each strand's color.
+pub view Ropes(diagram: Diagram, inks: [Int]) {
+  live paths = diagram.strands.map(arcs => path_through(arcs))
+
+  // Every edge goes beneath every fill, so that no seam shows where a ring joins two strands.
+  for strand, path in @paths key strand { <path class="rope-edge ink-{inks[strand]}" d={path}/> }
+  for strand, path in @paths key strand { <path class="rope ink-{inks[strand]}" d={path}/> }
+}
+
+pub fn path_through(arcs: [Arc]) -> Text {
+  arcs.map(arc => "M" + arc.map(at => "{at.x.to_fixed(1)},{at.y.to_fixed(1)}").join("L")).join("")
+}
+
+// A viewBox that holds the strands with a margin around them, and is at least as large as `least`.
+pub fn frame_around(diagram: Diagram, margin: F64, least: Point) -> Text {
+  var low = diagram.strands[0][0][0], high = low
+  for arcs in diagram.strands {
+    for point in arcs.flat_map(arc => arc) {
+      low = Point { x: min(low.x, point.x), y: min(low.y, point.y) }
+      high = Point { x: max(high.x, point.x), y: max(high.y, point.y) }
+    }
+  }
+
+  width = max(high.x - low.x + 2.0 * margin, least.x)
+  height = max(high.y - low.y + 2.0 * margin, least.y)
+  box = [(low.x + high.x - width) / 2.0, (low.y + high.y - height) / 2.0, width, height]
+  box.map(number => number.to_fixed(1)).join(" ")
+}

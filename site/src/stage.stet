@@ -1,0 +1,48 @@
+// The drawing, and the controls around it.
+import icons { Icon }
+import extra/zoomable { Zoomable }
+import ./braid { max_strands }
+import ./notebook
+import ./picture { Picture }
+import ./words { say }
+
+pub view Stage() {
+  <section class="stage panel" aria-label={say(:drawing)}>
+    <header>
+      <h2>
+        if notebook.line is some(line) { {say(:line(line.number))} } else { {say(:drawing)} }
+      </h2>
+      <StrandStepper/>
+    </header>
+    <div class="easel">
+      if notebook.line is none {
+        <p class="empty">{say(:nothing_typed)}</p>
+      } else {
+        <Zoomable label={say(:drawing)} fills={true} most={32.0}><Picture/></Zoomable>
+        if notebook.word is none { <p class="caution">{say(:drawn_up_to_mistake)}</p> }
+      }
+    </div>
+  </section>
+}
+
+view StrandStepper() {
+  <div class="stepper">
+    <button
+      class="ghost icon small"
+      aria-label={say(:remove_strand)}
+      disabled={notebook.strands == notebook.fewest_strands}
+      on.click={notebook.remove_strand()}
+    >
+      <Icon name={icons.minus}/>
+    </button>
+    <output>{say(:strands(notebook.strands))}</output>
+    <button
+      class="ghost icon small"
+      aria-label={say(:add_strand)}
+      disabled={notebook.strands == max_strands}
+      on.click={notebook.add_strand()}
+    >
+      <Icon name={icons.plus}/>
+    </button>
+  </div>
+}
