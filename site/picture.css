@@ -24,3 +24,12 @@
 
 .tag circle { fill: var(--paper); stroke: var(--ink); stroke-width: 3; transition: stroke 0.5s }
 .tag text { fill: var(--foreground); font-size: 11.5px; font-weight: 700 }
+
+.rope.faded { stroke: color-mix(in oklab, var(--ink) 12%, var(--paper)) }
+.rope-edge.faded { stroke: color-mix(in oklab, var(--ink) 28%, var(--paper)) }
+.arrows { fill: none; stroke: #fffc; stroke-width: 1.4; stroke-linecap: round; stroke-linejoin: round }
+
+.sign { pointer-events: none }
+.sign circle { fill: var(--foreground) }
+.sign .ring { fill: none; stroke: var(--foreground); stroke-width: 1.2 }
+.sign text { fill: var(--paper); font-size: 15px; font-weight: 700 }

@@ -52,8 +52,37 @@ main {
 
 /* The stage */
 
-.stage { grid-area: stage }
+.stage { grid-area: stage; display: grid; grid-template: auto minmax(0, 1fr) / minmax(0, 1fr) 15rem; column-gap: 1rem }
+.stage > header { grid-column: 1 / -1 }
 .stepper { display: flex; align-items: center; font-size: 0.875rem }
 .stepper output { min-width: 4.5rem; text-align: center }
 .easel { position: relative; flex: 1; min-height: 0; display: grid; grid-template: minmax(0, 1fr) / minmax(0, 1fr) }
 .caution { position: absolute; inset: auto auto 0 0; color: var(--doubt); font-size: 0.875rem }
+
+/* What's counted */
+
+.facts { display: flex; flex-direction: column; gap: 0.625rem; padding-left: 1rem; border-left: 1px solid var(--border); overflow-y: auto; font-size: 0.875rem }
+.facts > * { flex: none; margin: 0 }
+.facts h3 { font: 700 1.25rem var(--font-heading) }
+.facts h4, .figures dt { color: var(--muted-foreground); font-size: 0.8125rem; font-weight: 400 }
+.facts ul { display: flex; flex-wrap: wrap; gap: 0.375rem 1rem; padding: 0; list-style: none }
+.facts li { margin: 0 }
+.figures { display: flex; gap: 1.5rem }
+.figures dd { margin: 0; font: 1.75rem var(--font-heading) }
+.pair { display: inline-flex; gap: 0.25rem }
+.facts .linkings { max-height: 13rem; --background: var(--paper) }
+.linkings td { font-weight: 600 }
+.linkings tr:has([aria-pressed="true"]) { --row-background: color-mix(in oklab, var(--highlight) 45%, var(--paper)) }
+.sum { font-weight: 600; text-wrap: balance }
+
+.bead {
+  display: inline-grid;
+  place-items: center;
+  width: 1.5rem;
+  height: 1.5rem;
+  border: 3px solid var(--ink);
+  border-radius: 50%;
+  font-size: 0.75rem;
+  font-weight: 700;
+  line-height: 1;
+}

@@ -17,6 +17,8 @@ pub data Diagram {
   strands: List<List<Arc>>,
   // Where each symbol's crossing is.
   crossings: List<Point>,
+  // Arrowheads along the strands. The sign of a crossing depends on their direction.
+  arrows: List<Arc>,
 }
 
 pub fn Diagram.new(weave: Weave, bend: F64) -> Diagram {
@@ -27,7 +29,30 @@ pub fn Diagram.new(weave: Weave, bend: F64) -> Diagram {
     over.point(band, meeting(weave, band, column))
   })
 
-  Diagram { band, strands: List.filled_by(weave.strands, it => trace(weave, band, it)), crossings }
+  strands = List.filled_by(weave.strands, strand => trace(weave, band, strand))
+  Diagram { band, strands, crossings, arrows: arrows(weave, band) }
+}
+
+// There's one in each row between two columns, where no strand is ever broken.
+fn arrows(weave: Weave, band: Band) -> List<Arc> {
+  var heads = List<Arc>()
+  for column in 1..band.columns {
+    for row in 0..band.rows {
+      path = passage(weave, band, column, row)
+      heads.push(arrowhead(path.point(band, 0.0), path.heading(band, 0.0)))
+    }
+  }
+
+  heads
+}
+
+fn arrowhead(at: Point, heading: Point) -> Arc {
+  (x, y) = (heading.x / heading.length(), heading.y / heading.length())
+  corners = [(-1.4, -2.4), (1.4, 0.0), (-1.4, 2.4)]
+  corners.map(((ahead, aside)) => Point {
+    x: at.x + ahead * x - aside * y,
+    y: at.y + ahead * y + aside * x,
+  })
 }
 
 fn trace(weave: Weave, band: Band, strand: Int) -> List<Arc> {
@@ -53,30 +78,41 @@ fn trace(weave: Weave, band: Band, strand: Int) -> List<Arc> {
 }
 
 // One strand's way through one column. It enters by `row`, and drops by -1, 0 or 1 rows over the
-// middle `share` of the column. A slope is 0 for level, and 1 to carry on along the same diagonal.
+// middle `share` of the column. Its slopes are in rows for each column.
 data Passage { column: Int, row: Int, drop: Int, share: F64, entry_slope: F64, exit_slope: F64 }
 
 fn passage(weave: Weave, band: Band, column: Int, row: Int) -> Passage {
   drop = drop_at(weave, column, row)
+  width = band.width_at(F64(row) + F64(drop) / 2.0)
   Passage {
     column,
     row,
     drop,
-    share: min(longest_crossing / band.width_at(F64(row) + F64(drop) / 2.0), 1.0),
+    share: if drop == 0 { 1.0 } else { min(longest_crossing / width, 1.0) },
     entry_slope: slope(weave, band, column, row),
     exit_slope: slope(weave, band, (column + 1) % band.columns, row + drop),
   }
 }
 
-// The slope in `row` where `column` starts. Each factor fades, so that nothing jumps in a bend.
+// The slope in `row` where `column` starts. A strand is level there, unless it's in the middle of a
+// diagonal or is rounding a cap, which is one level column between a fall and a rise.
 fn slope(weave: Weave, band: Band, column: Int, row: Int) -> F64 {
-  previous = (column - 1).floor_mod(band.columns)
-  if drop_at(weave, column, row) != -drop_at(weave, previous, row) { return 0.0 }
+  drop = drop_at(weave, column, row)
+  previous = -drop_at(weave, (column - 1).floor_mod(band.columns), row)
+  (wanted, first, last) = if drop == previous {
+    (1.1 * F64(drop), column - 1, column)
+  } else if drop == 0 and drop_at(weave, (column + 1) % band.columns, row) == -previous {
+    (0.7 * F64(previous), column - 1, column + 1)
+  } else if previous == 0 and drop_at(weave, (column - 2).floor_mod(band.columns), row) == drop {
+    (0.7 * F64(drop), column - 2, column)
+  } else {
+    return 0.0
+  }
 
-  // The first and last columns only become neighbors as the ring closes.
-  nearness = if column == 0 { band.bend.powi(8) } else { 1.0 }
-  room_to_spare = longest_crossing - band.width_at(F64(row) - 0.5)
-  nearness * (room_to_spare / 40.0).clamp(0.0, 1.0)
+  // These both fade, so that nothing jumps as the first and last columns become neighbors.
+  nearness = if first < 0 or last >= band.columns { band.bend.powi(8) } else { 1.0 }
+  room_to_spare = longest_crossing - band.width_at(max(F64(row) - 0.5, 0.5))
+  wanted * nearness * (room_to_spare / 40.0).clamp(0.0, 1.0)
 }
 
 fn drop_at(weave: Weave, column: Int, row: Int) -> Int {
@@ -89,16 +125,15 @@ fn over_row(weave: Weave, column: Int) -> Int {
   if symbol.is_inverse { symbol.lower_row() } else { symbol.upper_row() }
 }
 
-// How much of its drop the strand has made, a fraction `t` of the way through the column. This
-// cubic only ever rises, so the two strands of a crossing meet just once.
-fn Passage.progress(self, t: F64) -> F64 {
+// The strand's row, a fraction `t` of the way through the column. In a crossing this cubic never
+// turns back, so the two strands meet just once.
+fn Passage.row_at(self, t: F64) -> F64 {
   u = (0.5 + (t - 0.5) / @share).clamp(0.0, 1.0)
-  u * u * (3.0 - 2.0 * u) + u * (1.0 - u) * (@entry_slope * (1.0 - u) - @exit_slope * u)
+  swerve = u * (1.0 - u) * (@entry_slope * (1.0 - u) - @exit_slope * u)
+  F64(@row) + F64(@drop) * u * u * (3.0 - 2.0 * u) + swerve
 }
 
-fn Passage.point(self, band: Band, t: F64) -> Point {
-  band.place(F64(@column) + t, F64(@row) + F64(@drop) * @progress(t))
-}
+fn Passage.point(self, band: Band, t: F64) -> Point { band.place(F64(@column) + t, @row_at(t)) }
 
 fn Passage.heading(self, band: Band, t: F64) -> Point {
   step = 0.001
@@ -109,7 +144,8 @@ fn Passage.heading(self, band: Band, t: F64) -> Point {
 // Enough points to look smooth, from one fraction of the way through the column to another.
 fn Passage.points(self, band: Band, from: F64, to: F64) -> List<Point> {
   for_the_bend = band.turn_per_column().to_degrees() / 2.0
-  for_the_drop = if @drop == 0 { 0.0 } else { 16.0 / @share }
+  is_level = @drop == 0 and @entry_slope == 0.0
+  for_the_drop = if is_level { 0.0 } else { 16.0 / @share }
   steps = ((for_the_bend + for_the_drop) * (to - from)).ceil().to_int_clamped(1, 400)
   List.filled_by(steps + 1, step => @point(band, from + (to - from) * F64(step) / F64(steps)))
 }
@@ -121,7 +157,7 @@ fn meeting(weave: Weave, band: Band, column: Int) -> F64 {
   var low = 0.0, high = 1.0
   for _ in 0..12 {
     middle = (low + high) / 2.0
-    if upper.progress(middle) + lower.progress(middle) < 1.0 { low = middle } else { high = middle }
+    if upper.row_at(middle) < lower.row_at(middle) { low = middle } else { high = middle }
   }
 
   (low + high) / 2.0

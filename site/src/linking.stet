@@ -1,4 +1,5 @@
 // Counts how the loops of a closed braid wind around one another.
+import fields
 import ./braid { Symbol, fits, strand_in }
 import ./closure { Closure }
 import ./weave { Crossing, is_crossing_of }
@@ -7,6 +8,7 @@ part proofs/linking
 
 // Two loops, how many right-handed and left-handed crossings they share, and their linking number.
 pub data Linking { first: Int, second: Int, positive: Int, negative: Int, number: Int }
+pub Linking is fields.Fields
 
 // Whether one strand of the crossing is in each of the two loops.
 pub fn is_between(crossing: Crossing, loop_of: [Int], first: Int, second: Int) -> Bool {

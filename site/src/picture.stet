@@ -1,42 +1,73 @@
 // The large drawing of the line that's on show.
 import ./band { Band, Point }
 import ./diagram { Diagram }
+import ./joining
+import ./linking { is_between }
 import ./notebook
-import ./ropes { Ropes, frame_around }
+import ./ropes { Ropes, frame_around, path_through }
+import ./spelling { loop_name, printed_symbol }
 import ./words { say }
-import ./spelling { printed_symbol }
 
 // This keeps a short word from being blown up to fill the stage.
 const least_frame = Point { x: 380.0, y: 260.0 }
 
 pub view Picture() {
   live weave = notebook.weave
-  live diagram = Diagram(@weave, 0.0)
-  live inks = List.filled_by(@weave.strands, strand => strand)
+  live diagram = Diagram(@weave, joining.bend)
+  live description = if joining.is_joined {
+    say(:ring_picture(joining.closure.loops.size, @weave.word.size))
+  } else {
+    say(:braid_picture(@weave.strands, @weave.word.size))
+  }
 
   <svg
     class="picture"
-    viewBox={frame_around(@diagram, 56.0, least_frame)}
+    viewBox={frame_around(@diagram, 50.0, least_frame)}
     role="img"
-    aria-label={say(:braid_picture(@weave.strands, @weave.word.size))}
+    aria-label={@description}
   >
-    <Ropes diagram={@diagram} inks={@inks}/>
+    <Ropes
+      diagram={@diagram}
+      inks={joining.inks}
+      only={joining.spotlight.map(pair => (pair.first, pair.second))}
+    />
+    <path class="arrows" d={path_through(@diagram.arrows)}/>
     for at, symbol in @weave.word key at {
-      place = @diagram.band.place(F64(at) + 0.5, -0.66)
+      place = @diagram.band.place(F64(at) + 0.5, -0.62)
       <text class="symbol-label" x={place.x} y={place.y}>{printed_symbol(symbol)}</text>
     }
-    for strand, ink in @inks key strand {
-      <Tag band={@diagram.band} row={strand} ink={ink} name="{strand + 1}"/>
+    <Signs crossings={@diagram.crossings}/>
+    for strand, ink in joining.inks key strand {
+      <Tag band={@diagram.band} strand={strand} ink={ink}/>
     }
   </svg>
 }
 
-// A bead at the start of a strand.
-view Tag(band: Band, row: Int, ink: Int, name: Str) {
-  live place = band.place(-band.lead(), F64(row))
+// Marks the crossings that count toward the linking number in the spotlight.
+view Signs(crossings: [Point]) {
+  pair = joining.spotlight else return
+
+  for at, crossing in notebook.weave.crossings key at {
+    if not is_between(crossing, joining.closure.loop_of, pair.first, pair.second) { continue }
+    place = crossings[at]
+    <g class="sign">
+      <circle class="ring" cx={place.x} cy={place.y} r="23"/>
+      <circle cx={place.x + 17.0} cy={place.y - 17.0} r="9"/>
+      <text x={place.x + 17.0} y={place.y - 17.0}>
+        if crossing.symbol.is_inverse { "−" } else { "+" }
+      </text>
+    </g>
+  }
+}
+
+// A bead at the start of a strand, with its number or its loop's letter.
+view Tag(band: Band, strand: Int, ink: Int) {
+  live place = band.place(-band.lead(), F64(strand))
 
   <g class="tag ink-{ink}">
-    <circle cx={@place.x} cy={@place.y} r="11"/>
-    <text x={@place.x} y={@place.y}>{name}</text>
+    <circle cx={@place.x} cy={@place.y} r="10"/>
+    <text x={@place.x} y={@place.y}>
+      if joining.is_joined { {loop_name(ink)} } else { {strand + 1} }
+    </text>
   </g>
 }

@@ -2,13 +2,18 @@
 import ./band { Point }
 import ./diagram { Arc, Diagram }
 
-// `inks` has the number of each strand's color.
-pub view Ropes(diagram: Diagram, inks: [Int]) {
+// `inks` has the number of each strand's color. If `only` names two colors, the others fade.
+pub view Ropes(diagram: Diagram, inks: [Int], only: (Int, Int)? = none) {
   live paths = diagram.strands.map(arcs => path_through(arcs))
+  live faded = inks.map(ink => only is some((first, second)) and ink != first and ink != second)
 
   // Every edge goes beneath every fill, so that no seam shows where a ring joins two strands.
-  for strand, path in @paths key strand { <path class="rope-edge ink-{inks[strand]}" d={path}/> }
-  for strand, path in @paths key strand { <path class="rope ink-{inks[strand]}" d={path}/> }
+  for strand, path in @paths key strand {
+    <path class="rope-edge ink-{inks[strand]}" class.faded={@faded[strand]} d={path}/>
+  }
+  for strand, path in @paths key strand {
+    <path class="rope ink-{inks[strand]}" class.faded={@faded[strand]} d={path}/>
+  }
 }
 
 pub fn path_through(arcs: [Arc]) -> Text {

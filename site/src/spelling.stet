@@ -18,3 +18,10 @@ pub fn printed_symbol(symbol: Symbol) -> Text {
   tens = if symbol.index >= 10 { lowered_digits[symbol.index / 10] } else { "" }
   "σ{tens}{lowered_digits[symbol.index % 10]}{if symbol.is_inverse { "⁻¹" } else { "" }}"
 }
+
+// Loops have letters, since strands have numbers.
+pub fn loop_name(number: Int) -> Text { "ABCDEFGHIJKL"[number..number + 1] }
+
+pub fn signed(number: Int) -> Text {
+  if number > 0 { "+{number}" } else if number < 0 { "−{-number}" } else { "0" }
+}

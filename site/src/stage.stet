@@ -2,6 +2,8 @@
 import icons { Icon }
 import extra/zoomable { Zoomable }
 import ./braid { max_strands }
+import ./facts { Facts }
+import ./joining
 import ./notebook
 import ./picture { Picture }
 import ./words { say }
@@ -13,6 +15,10 @@ pub view Stage() {
         if notebook.line is some(line) { {say(:line(line.number))} } else { {say(:drawing)} }
       </h2>
       <StrandStepper/>
+      <button class="primary small" on.click={joining.set_joined(not joining.is_joined)}>
+        <Icon name={if joining.is_joined { icons.scissors } else { icons.refresh_cw }}/>
+        {say(if joining.is_joined { :open_up } else { :join })}
+      </button>
     </header>
     <div class="easel">
       if notebook.line is none {
@@ -22,6 +28,7 @@ pub view Stage() {
         if notebook.word is none { <p class="caution">{say(:drawn_up_to_mistake)}</p> }
       }
     </div>
+    <Facts/>
   </section>
 }
 

@@ -31,7 +31,11 @@ fn segments(arcs: [List<Point>]) -> List<Segment> {
 
 // Fails the test unless exactly one strand passes through each break, and no two strands touch.
 pub fn read_crossings(strands: [List<List<Point>>]) -> List<Seen> {
-  drawn = strands.map(arcs => segments(arcs))
+  // In a ring, a strand's start rightly touches the end that it's joined to.
+  drawn = strands.map(arcs => {
+    segments(arcs).filter(piece => piece.from.minus(arcs[0][0]).length() > 0.2)
+  })
+
   var seen = List<Seen>()
   for under, arcs in strands {
     for other in 0..under {
