@@ -26,7 +26,7 @@ main {
   flex: 1;
   min-height: 0;
   display: grid;
-  grid-template: "editor stage" minmax(0, 1fr) / minmax(20rem, 27%) minmax(0, 1fr);
+  grid-template: "editor stage" auto "derivation stage" minmax(0, 1fr) / minmax(20rem, 30%) minmax(0, 1fr);
   gap: 0.75rem;
 }
 
@@ -48,7 +48,7 @@ main {
 
 /* The editor */
 
-.editor { grid-area: editor; --code-min-height: 8rem; --code-max-height: 12.5rem }
+.editor { grid-area: editor; --code-min-height: 9.5rem; --code-max-height: 9.5rem }
 
 /* The stage */
 
@@ -70,7 +70,7 @@ main {
 .figures { display: flex; gap: 1.5rem }
 .figures dd { margin: 0; font: 1.75rem var(--font-heading) }
 .pair { display: inline-flex; gap: 0.25rem }
-.facts .linkings { max-height: 13rem; --background: var(--paper) }
+.facts .linkings { --background: var(--paper) }
 .linkings td { font-weight: 600 }
 .linkings tr:has([aria-pressed="true"]) { --row-background: color-mix(in oklab, var(--highlight) 45%, var(--paper)) }
 .sum { font-weight: 600; text-wrap: balance }
@@ -86,3 +86,25 @@ main {
   font-weight: 700;
   line-height: 1;
 }
+
+/* The derivation */
+
+.math { font: italic 1.0625rem var(--font-math) }
+.derivation { grid-area: derivation }
+.steps { flex: 1; margin: 0 -0.5rem; padding: 2px; overflow-y: auto; list-style: none }
+.steps li { margin: 0 }
+.line { display: flex; align-items: baseline; gap: 0.625rem; width: 100%; padding: 0.375rem 0.5rem; border-radius: 8px; text-align: start; white-space: normal }
+.line:hover { background: var(--muted) }
+.line[aria-current] { background: color-mix(in oklab, var(--primary) 13%, var(--paper)) }
+.line-number { flex: none; width: 1.25rem; color: var(--muted-foreground); font-size: 0.75rem; text-align: center }
+.mistake { color: var(--destructive); font-size: 0.875rem }
+
+.step { display: flex; gap: 0.625rem; padding: 0.25rem 0.5rem; color: var(--muted-foreground); font-size: 0.8125rem }
+.step > svg { flex: none; width: 1.25rem; height: 1rem; margin-top: 0.125rem }
+.step .math { margin-left: 0.25rem; color: var(--muted-foreground); font-size: 0.875rem }
+.step small { display: block; color: var(--muted-foreground); font-size: inherit }
+.accepted { color: var(--good) }
+.rejected { color: var(--doubt) }
+
+.conclusion { padding: 0.5rem 0.75rem; border-radius: 8px; background: var(--muted); font-size: 0.875rem }
+.conclusion.shown { background: color-mix(in oklab, var(--good) 12%, var(--paper)); color: var(--good); font-weight: 600 }

@@ -1,5 +1,6 @@
 import site
 import ./notebook
+import ./steps { Steps }
 import ./words { say }
 import ./stage { Stage }
 
@@ -17,6 +18,7 @@ view Page() {
         <p id="editor-hint" class="hint">{say(:editor_hint)}</p>
       </section>
       <Stage/>
+      <Steps/>
     </main>
   </div>
 }

@@ -48,3 +48,15 @@ pub spec fn strand_in(word: [Symbol], row: Int) -> Int {
   earlier = if row == last.index { row - 1 } else if row == last.index - 1 { row + 1 } else { row }
   strand_in(word[..word.size - 1], earlier)
 }
+
+// How many symbols two words share at the start, and how many of the rest they share at the end.
+pub fn shared_ends(one: [Symbol], other: [Symbol]) -> (Size, Size) {
+  shorter = min(one.size, other.size)
+  var head = 0, tail = 0
+  while head < shorter and one[head] == other[head] { head += 1 }
+  while head + tail < shorter and one[one.size - 1 - tail] == other[other.size - 1 - tail] {
+    tail += 1
+  }
+
+  (head, tail)
+}

@@ -34,6 +34,13 @@ pub live fewest_strands = max(@derivation.strands_needed(), strands_needed(@draw
 pub live strands = max(@least_strands, @fewest_strands)
 pub live weave = Weave(@drawn_word, @strands)
 
+live marks = @derivation.lines.filter_map(line => {
+  :mistake(mistake) = line.reading else return none
+  code_view.Mark { line: line.number, start: mistake.source.start, end: mistake.source.end }
+})
+
+pub fn show_line(number: Int) { @caret_line = number }
+
 pub fn add_strand() { @least_strands = min(@strands + 1, max_strands) }
 
 // Once the spare strands have gone, the count follows the words again.
@@ -54,6 +61,7 @@ pub view Field() {
       aria-label={say(:editor)}
       aria-describedby="editor-hint"
       value={edit @text}
+      marks={@marks}
       on.input={follow_caret()}
     />
   </div>

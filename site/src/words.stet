@@ -1,5 +1,8 @@
 // Everything that the page says.
 import messages
+import ./braid { max_crossings, max_strands }
+import ./moves { Kind }
+import ./notation { Problem }
 
 pub table Say                                 | text: Literal? {
   title                                       | `Braid Word Viewer`
@@ -34,6 +37,52 @@ pub table Say                                 | text: Literal? {
   pair_hint                                   | `Choose a pair to see the crossings that are counted.`
   pair_sum(positive: Int, negative: Int, number: Text) | `({positive} right-handed − {negative} left-handed) ÷ 2 = {number}`
   zero_hint                                   | `A linking number of 0 doesn't prove that two loops come apart.`
+
+  // The derivation.
+  derivation                                  | `Derivation`
+  cancel                                      | `Cancel inverses`
+  insert                                      | `Insert inverses`
+  commute                                     | `Swap far crossings`
+  slide                                       | `Braid relation`
+  restated                                    | `The same symbols, so no move is made`
+  rejected                                    | `Not one move`
+  rejected_hint                               | `The two lines may still be the same braid.`
+  unchecked                                   | `Not checked until both lines can be read`
+  no_steps                                    | `Add another line, and the step between them will be checked.`
+  shown_equal(first: Int, last: Int, moves: Int) | `Lines {first} and {last} are the same braid, {moves, plural, =0 {with no moves} one {by # move} other {by # moves}}.`
+  gap(from: Int, to: Int)                     | `There's a gap from line {from} to line {to}, so this shows nothing yet, either way.`
+
+  // Mistakes in a word.
+  unexpected(text: Text)                      | `“{text}” doesn't belong here. Symbols look like s1, s2^-1 or (s1 s2)^3.`
+  missing_index                               | `A symbol needs a number, as in s1.`
+  bad_index(most: Int)                        | `Symbols go from s1 to s{most}.`
+  missing_power                               | `A power is a whole number, as in s1^3 or s1^-1.`
+  unclosed_group                              | `This bracket is never closed.`
+  second_equals                               | `Start a new line for the word after “=”.`
+  too_long(most: Int)                         | `A word can have up to {most} crossings.`
+  too_deep                                    | `There are too many brackets inside one another.`
 }
 
 pub Say is translated
+
+pub fn name_of(kind: Kind) -> Text {
+  say(match kind {
+    :cancel => :cancel
+    :insert => :insert
+    :commute => :commute
+    :slide => :slide
+  })
+}
+
+pub fn explain(problem: Problem) -> Text {
+  say(match problem {
+    :unexpected(text) => :unexpected(text)
+    :missing_index => :missing_index
+    :bad_index => :bad_index(max_strands - 1)
+    :missing_power => :missing_power
+    :unclosed_group => :unclosed_group
+    :second_equals => :second_equals
+    :too_long => :too_long(max_crossings)
+    :too_deep => :too_deep
+  })
+}

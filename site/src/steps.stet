@@ -1,0 +1,92 @@
+// The derivation as it has been read: each line's symbols, and the verdict on each step.
+import icons { Icon }
+import ./braid { Symbol, shared_ends }
+import ./derivation { Line, Verdict }
+import ./notebook
+import ./spelling { printed }
+import ./words { explain, name_of, say }
+
+pub view Steps() {
+  live lines = notebook.derivation.lines
+
+  <section class="derivation panel" aria-label={say(:derivation)}>
+    <header><h2>{say(:derivation)}</h2></header>
+    <ol class="steps">
+      for position, line in @lines key position {
+        <li>
+          if notebook.derivation.verdicts.get(position - 1) is some(verdict) {
+            <Step verdict={verdict} before={@lines[position - 1]} after={line}/>
+          }
+          <LineButton line={line} is_current={position == notebook.position}/>
+        </li>
+      }
+    </ol>
+    <Conclusion/>
+  </section>
+}
+
+view LineButton(line: Line, is_current: Bool) {
+  <button
+    id="line-{line.number}"
+    class="plain line"
+    aria-current={if is_current { "step" }}
+    on.click={notebook.show_line(line.number)}
+  >
+    <span class="line-number">{line.number}</span>
+    match line.reading {
+      :word(written) => <span class="math">{printed(written.map(it => it.symbol))}</span>
+      :mistake(mistake) => <span class="mistake">{explain(mistake.problem)}</span>
+    }
+  </button>
+}
+
+view Step(verdict: Verdict, before: Line, after: Line) {
+  live one = before.word() else []
+  live other = after.word() else []
+
+  match verdict {
+    :accepted(move) => <div class="step accepted">
+      <Icon name={icons.check}/>
+      <p>
+        <strong>{name_of(move.kind)}</strong>
+        <Change from={@one[move.at..move.end()]} to={move.replacement}/>
+      </p>
+    </div>
+    :rejected => <Rejection one={@one} other={@other}/>
+    :restated => <div class="step"><Icon name={icons.equal}/><p>{say(:restated)}</p></div>
+    :unchecked => <div class="step"><Icon name={icons.ellipsis}/><p>{say(:unchecked)}</p></div>
+  }
+}
+
+// A question mark, and not a cross, since all that's known is that a step is missing.
+view Rejection(one: [Symbol], other: [Symbol]) {
+  (head, tail) = shared_ends(one, other)
+
+  <div class="step rejected">
+    <Icon name={icons.circle_question_mark}/>
+    <p>
+      <strong>{say(:rejected)}</strong>
+      <Change from={one[head..one.size - tail]} to={other[head..other.size - tail]}/>
+      <small>{say(:rejected_hint)}</small>
+    </p>
+  </div>
+}
+
+view Change(from: [Symbol], to: [Symbol]) {
+  " " <span class="math">"{printed(from)} → {printed(to)}"</span> " "
+}
+
+view Conclusion() {
+  live lines = notebook.derivation.lines
+  live conclusion = notebook.derivation.conclusion()
+
+  <p class="conclusion" class.shown={@conclusion is :equal(_)} role="status">
+    match @conclusion {
+      :no_steps => "{say(:no_steps)}"
+      :equal(
+        moves
+      ) => "{say(:shown_equal(@lines[0].number, @lines[@lines.size - 1].number, moves))}"
+      :gap(step) => "{say(:gap(@lines[step].number, @lines[step + 1].number))}"
+    }
+  </p>
+}

@@ -1,0 +1,44 @@
+import test_tabs { css }
+import ./reading { crossings_drawn, open_with }
+
+with test_tabs
+
+test "each accepted step names its move and the symbols that it rewrote" {
+  tab = open_with("s3 s1 s2 s1 s2'\ns3 s2 s1 s2 s2'\ns3 s2 s1\ns3 s2 s1 s4' s4\ns3 s2 s4' s1 s4")
+  expect tab.texts(css(".step")) == [
+    "Braid relation σ₁ σ₂ σ₁ → σ₂ σ₁ σ₂",
+    "Cancel inverses σ₂ σ₂⁻¹ → e",
+    "Insert inverses e → σ₄⁻¹ σ₄",
+    "Swap far crossings σ₁ σ₄⁻¹ → σ₄⁻¹ σ₁",
+  ]
+  expect tab.texts(css(".conclusion")) == ["Lines 1 and 5 are the same braid, by 4 moves."]
+}
+
+test "a rejected step is told the same thing, whether or not its braids are equal" {
+  (second_line, change) = each(("s3", "σ₁ σ₂ σ₂⁻¹ σ₁⁻¹ → e"), ("s3 s2 s1 s2' s1'", "σ₁ σ₂ → σ₂ σ₁"))
+  tab = open_with("s3 s1 s2 s2' s1'\n\n{second_line}")
+  expect tab.texts(css(".step p"))
+    == ["Not one move {change} The two lines may still be the same braid."]
+  expect tab.texts(css(".conclusion"))
+    == ["There's a gap from line 1 to line 3, so this shows nothing yet, either way."]
+}
+
+test "writing the same symbols another way isn't counted as a move" {
+  tab = open_with("s1^2\ns1 s1")
+  expect tab.texts(css(".step")) == ["The same symbols, so no move is made"]
+  expect tab.texts(css(".conclusion")) == ["Lines 1 and 2 are the same braid, with no moves."]
+}
+
+test "a mistake is explained, and the steps on either side wait for it" {
+  tab = open_with("s1\ns12\ns1")
+  expect tab.texts(css(".line .mistake")) == ["Symbols go from s1 to s11."]
+  expect tab.count(css(".step"), showing: "Not checked") == 2
+  expect tab.count(css(".conclusion.shown")) == 0
+}
+
+test "clicking a line draws it" {
+  tab = open_with("s1^-2\ns2")
+  tab.click(css("#line-1"))
+  expect tab.texts(css(".line[aria-current] .math")) == ["σ₁⁻¹ σ₁⁻¹"]
+  expect crossings_drawn(tab) == ["2 over 1 -", "1 over 2 -"]
+}
