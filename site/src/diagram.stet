@@ -33,6 +33,8 @@ pub fn Diagram.new(weave: Weave, bend: F64) -> Diagram {
   Diagram { band, strands, crossings, arrows: arrows(weave, band) }
 }
 
+pub fn Diagram.points(self) -> List<Point> { @strands.flat_map(arcs => arcs.flat_map(arc => arc)) }
+
 // There's one in each row between two columns, where no strand is ever broken.
 fn arrows(weave: Weave, band: Band) -> List<Arc> {
   var heads = List<Arc>()

@@ -14,6 +14,7 @@ const least_frame = Point { x: 380.0, y: 260.0 }
 pub view Picture() {
   live weave = notebook.weave
   live diagram = Diagram(@weave, joining.bend)
+  live labels = List.filled_by(@weave.word.size, at => @diagram.band.place(F64(at) + 0.5, -0.55))
   live description = if joining.is_joined {
     say(:ring_picture(joining.closure.loops.size, @weave.word.size))
   } else {
@@ -22,7 +23,7 @@ pub view Picture() {
 
   <svg
     class="picture"
-    viewBox={frame_around(@diagram, 50.0, least_frame)}
+    viewBox={frame_around(@diagram.points() + @labels, 28.0, least_frame)}
     role="img"
     aria-label={@description}
   >
@@ -33,8 +34,7 @@ pub view Picture() {
     />
     <path class="arrows" d={path_through(@diagram.arrows)}/>
     for at, symbol in @weave.word key at {
-      place = @diagram.band.place(F64(at) + 0.5, -0.62)
-      <text class="symbol-label" x={place.x} y={place.y}>{printed_symbol(symbol)}</text>
+      <text class="symbol-label" x={@labels[at].x} y={@labels[at].y}>{printed_symbol(symbol)}</text>
     }
     <Signs crossings={@diagram.crossings}/>
     for strand, ink in joining.inks key strand {

@@ -20,14 +20,12 @@ pub fn path_through(arcs: [Arc]) -> Text {
   arcs.map(arc => "M" + arc.map(at => "{at.x.to_fixed(1)},{at.y.to_fixed(1)}").join("L")).join("")
 }
 
-// A viewBox that holds the strands with a margin around them, and is at least as large as `least`.
-pub fn frame_around(diagram: Diagram, margin: F64, least: Point) -> Text {
-  var low = diagram.strands[0][0][0], high = low
-  for arcs in diagram.strands {
-    for point in arcs.flat_map(arc => arc) {
-      low = Point { x: min(low.x, point.x), y: min(low.y, point.y) }
-      high = Point { x: max(high.x, point.x), y: max(high.y, point.y) }
-    }
+// A viewBox that holds the points with a margin around them, and is at least as large as `least`.
+pub fn frame_around(points: [Point], margin: F64, least: Point) -> Text {
+  var low = points[0], high = points[0]
+  for point in points {
+    low = Point { x: min(low.x, point.x), y: min(low.y, point.y) }
+    high = Point { x: max(high.x, point.x), y: max(high.y, point.y) }
   }
 
   width = max(high.x - low.x + 2.0 * margin, least.x)
