@@ -98,3 +98,16 @@ fn read_lines(text: Str) -> List<Line> {
 pub fn Derivation.position_near(self, number: Int) -> Int {
   @lines.find_last_where(line => line.number <= number) else 0
 }
+
+// The positions of the symbols that are written in `range` of the whole text. Inside a power, one
+// piece of text stands for several symbols, which may be far apart.
+pub fn Line.symbols_in(self, range: Span) -> List<Int> {
+  :word(written) = @reading else return []
+  (start, end) = (range.start - @span.start, range.end - @span.start)
+  var positions = List<Int>()
+  for at, it in written {
+    if max(it.source.start, start) < min(it.source.end, end) { positions.push(at) }
+  }
+
+  positions
+}

@@ -39,3 +39,10 @@ test "one line, or none, concludes nothing" {
 test "the line with the most strands decides for them all" {
   expect Derivation("s1\ns1 s4 s4'\ns9 x").strands_needed() == 5
 }
+
+test "a piece of text selects every symbol that it stands for" {
+  line = Derivation("s1\ns3 (s1 s2)^2").lines[1]
+  expect line.symbols_in(Span { start: 7, end: 9 }) == [1, 3]
+  expect line.symbols_in(Span { start: 4, end: 8 }) == [0, 1, 3]
+  expect line.symbols_in(Span { start: 8, end: 8 }) == []
+}
