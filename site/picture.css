@@ -33,3 +33,8 @@
 .sign circle { fill: var(--foreground) }
 .sign .ring { fill: none; stroke: var(--foreground); stroke-width: 1.2 }
 .sign text { fill: var(--paper); font-size: 15px; font-weight: 700 }
+
+.glow { fill: var(--highlight) }
+.symbol-label.lit { fill: var(--foreground); font-weight: 700 }
+.target { fill: transparent; cursor: pointer }
+.target:hover { stroke: var(--muted-foreground); stroke-dasharray: 2 4 }

@@ -26,7 +26,7 @@ main {
   flex: 1;
   min-height: 0;
   display: grid;
-  grid-template: "editor stage" auto "derivation stage" minmax(0, 1fr) / minmax(20rem, 30%) minmax(0, 1fr);
+  grid-template: "editor stage" auto "derivation stage" minmax(0, 1fr) "derivation bench" auto / minmax(20rem, 30%) minmax(0, 1fr);
   gap: 0.75rem;
 }
 
@@ -108,3 +108,13 @@ main {
 
 .conclusion { padding: 0.5rem 0.75rem; border-radius: 8px; background: var(--muted); font-size: 0.875rem }
 .conclusion.shown { background: color-mix(in oklab, var(--good) 12%, var(--paper)); color: var(--good); font-weight: 600 }
+
+/* Selecting and rewriting */
+
+.bench { grid-area: bench; min-height: 10.5rem; outline: none }
+.bench > header { flex-wrap: nowrap; align-items: baseline; gap: 0.75rem }
+.bench > header > button { align-self: start; margin-top: 0.25rem }
+.strip { flex: 1; display: flex; flex-wrap: wrap; gap: 3px; max-height: 5rem; padding: 3px; overflow-y: auto; user-select: none }
+.symbol { min-width: 2.5rem; height: 2.125rem; padding: 0 0.375rem; border: 1px solid var(--border); border-radius: 7px; font-size: 1.125rem; text-align: center }
+.symbol:hover { background: var(--muted) }
+.symbol[aria-pressed="true"] { border-color: color-mix(in oklab, var(--highlight) 70%, var(--foreground)); background: var(--highlight); color: var(--foreground) }

@@ -3,7 +3,7 @@ import browser
 import extra/code_view
 import ./braid { StrandCount, Symbol, max_strands, strands_needed }
 import ./derivation { Derivation, Line }
-import ./notation
+import ./notation { Span }
 import ./words { say }
 import ./weave { Weave }
 
@@ -48,14 +48,19 @@ pub fn remove_strand() {
   @least_strands = if @strands - 1 > @fewest_strands { @strands - 1 } else { 1 }
 }
 
-fn follow_caret() {
-  field = document.active_element?.as<HTMLTextAreaElement>() else return
-  start = String.slice(@text, 0, field.selection_start).size
-  @caret_line = @text[..start].count("\n") + 1
-}
-
 // This is here, and not with the other views, since only this file can tie a field to `text`.
-pub view Field() {
+// `on.select` gets the part of the text that's selected, which is empty for a plain caret.
+pub view Field(on.select: Span) {
+  fn follow_caret() {
+    field = document.active_element?.as<HTMLTextAreaElement>() else return
+    before = String.slice(field.value, 0, field.selection_start)
+    @caret_line = before.count("\n") + 1
+    on.select(Span {
+      start: before.size,
+      end: String.slice(field.value, 0, field.selection_end).size,
+    })
+  }
+
   <div on.mount={document.on_selectionchange(_ => follow_caret())}>
     <code_view.CodeField
       aria-label={say(:editor)}
@@ -63,6 +68,7 @@ pub view Field() {
       value={edit @text}
       marks={@marks}
       on.input={follow_caret()}
+      on.click={follow_caret()}
     />
   </div>
 }

@@ -5,6 +5,7 @@ import ./joining
 import ./linking { is_between }
 import ./notebook
 import ./ropes { Ropes, frame_around, path_through }
+import ./selection
 import ./spelling { loop_name, printed_symbol }
 import ./words { say }
 
@@ -27,6 +28,9 @@ pub view Picture() {
     role="img"
     aria-label={@description}
   >
+    for at in selection.positions {
+      <circle class="glow" cx={@diagram.crossings[at].x} cy={@diagram.crossings[at].y} r="30"/>
+    }
     <Ropes
       diagram={@diagram}
       inks={joining.inks}
@@ -34,11 +38,27 @@ pub view Picture() {
     />
     <path class="arrows" d={path_through(@diagram.arrows)}/>
     for at, symbol in @weave.word key at {
-      <text class="symbol-label" x={@labels[at].x} y={@labels[at].y}>{printed_symbol(symbol)}</text>
+      <text
+        class="symbol-label"
+        class.lit={selection.positions.has(at)}
+        x={@labels[at].x}
+        y={@labels[at].y}
+      >
+        {printed_symbol(symbol)}
+      </text>
     }
     <Signs crossings={@diagram.crossings}/>
     for strand, ink in joining.inks key strand {
       <Tag band={@diagram.band} strand={strand} ink={ink}/>
+    }
+    for at, place in @diagram.crossings key at {
+      <circle
+        class="target"
+        cx={place.x}
+        cy={place.y}
+        r="26"
+        on.click={selection.tap(at, event.shift)}
+      />
     }
   </svg>
 }

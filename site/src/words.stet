@@ -61,6 +61,13 @@ pub table Say                                 | text: Literal? {
   second_equals                               | `Start a new line for the word after “=”.`
   too_long(most: Int)                         | `A word can have up to {most} crossings.`
   too_deep                                    | `There are too many brackets inside one another.`
+
+  // Selecting and rewriting.
+  rewrite                                     | `Rewrite`
+  symbols                                     | `Symbols`
+  symbol_at(symbol: Text, position: Int)      | `{symbol} at {position}`
+  select_hint                                 | `Select a few symbols here, in the text or in the drawing, to see their rewrites.`
+  clear_selection                             | `Clear the selection`
 }
 
 pub Say is translated

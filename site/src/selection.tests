@@ -1,0 +1,75 @@
+import test_tabs { BrowserTab, css, wait }
+import ./reading { crossings_seen, open_with }
+
+with test_tabs
+
+// The symbols that are selected, counting from 1. Each has to have its own crossing lit.
+fn lit(tab: BrowserTab) -> List<Int> {
+  crossings = crossings_seen(tab).map(it => it.at).sorted_by(it => it.x.ordered_bits())
+  pressed = List
+    .filled_by(tab.count(css(".symbol")), at => at)
+    .filter(at => tab.attribute(css("#symbol-{at}"), "aria-pressed") == "true")
+  expect tab.count(css(".glow")) == pressed.size
+  for nth, at in pressed {
+    glow = css(".picture > .glow:nth-of-type({nth + 1})")
+    expect (tab.attribute(glow, "cx")?.to_float() else F64.nan()).is_near(crossings[at].x, 3.0)
+    expect (tab.attribute(glow, "cy")?.to_float() else F64.nan()).is_near(crossings[at].y, 3.0)
+  }
+
+  pressed.map(at => at + 1)
+}
+
+test "clicking symbols lights up their crossings" {
+  tab = open_with("s1 s2' s3 s1^2")
+  tab.click("σ₂⁻¹ at 2")
+  tab.click("σ₃ at 3")
+  expect lit(tab) == [2, 3]
+  tab.key_down("shift")
+  tab.click("σ₁ at 5")
+  tab.key_up("shift")
+  expect lit(tab) == [2, 3, 4, 5]
+  tab.click("Clear the selection")
+  expect lit(tab) == []
+}
+
+test "a drag selects a run, and stops when the button is let go somewhere else" {
+  tab = open_with("s1^5")
+  tab.hover("σ₁ at 4")
+  tab.pointer_down()
+  tab.point_at("σ₁ at 2", 9.0, 9.0)
+  tab.point_at(css("h1"), 9.0, 9.0)
+  tab.pointer_up()
+  tab.hover("σ₁ at 1")
+  expect lit(tab) == [2, 3, 4]
+}
+
+test "the arrow keys select, and Escape clears" {
+  tab = open_with("s1^4")
+  tab.press_in("σ₁ at 1", "right")
+  tab.press("shift+right")
+  expect lit(tab) == [2, 3] and tab.is_focused("σ₁ at 3")
+  tab.press("escape")
+  expect lit(tab) == []
+}
+
+test "clicking a crossing selects its symbol" {
+  tab = open_with("s1 s2 s1")
+  tab.click(css(".target:last-of-type"))
+  expect lit(tab) == [3]
+}
+
+test "selecting text selects every symbol that it stands for" {
+  tab = open_with("σ₃ # đầu\n(σ₁ σ₂)²")
+  for key in ["left", "left", "shift+left", "shift+left"] { tab.press(key) }
+  wait(100ms)
+  expect lit(tab) == [2, 4]
+}
+
+test "a selection doesn't carry over to another word" {
+  tab = open_with("s1\ns1^3")
+  tab.click("σ₁ at 3")
+  tab.click(css("#line-1"))
+  expect lit(tab) == []
+  tab.type("Braid words", "\ns2")
+  expect lit(tab) == []
+}
