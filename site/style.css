@@ -89,11 +89,11 @@ main {
 
 /* The derivation */
 
-.math { font: italic 1.0625rem var(--font-math) }
+.math { font: italic 1.25rem var(--font-math) }
 .derivation { grid-area: derivation }
 .steps { flex: 1; margin: 0 -0.5rem; padding: 2px; overflow-y: auto; list-style: none }
 .steps li { margin: 0 }
-.line { display: flex; align-items: baseline; gap: 0.625rem; width: 100%; padding: 0.375rem 0.5rem; border-radius: 8px; text-align: start; white-space: normal }
+.line { display: flex; justify-content: start; align-items: baseline; gap: 0.625rem; width: 100%; padding: 0.375rem 0.5rem; border-radius: 8px; text-align: start; white-space: normal }
 .line:hover { background: var(--muted) }
 .line[aria-current] { background: color-mix(in oklab, var(--primary) 13%, var(--paper)) }
 .line-number { flex: none; width: 1.25rem; color: var(--muted-foreground); font-size: 0.75rem; text-align: center }
@@ -101,7 +101,7 @@ main {
 
 .step { display: flex; gap: 0.625rem; padding: 0.25rem 0.5rem; color: var(--muted-foreground); font-size: 0.8125rem }
 .step > svg { flex: none; width: 1.25rem; height: 1rem; margin-top: 0.125rem }
-.step .math { margin-left: 0.25rem; color: var(--muted-foreground); font-size: 0.875rem }
+.step .math { margin-left: 0.25rem; color: var(--muted-foreground); font-size: 1.0625rem }
 .step small { display: block; color: var(--muted-foreground); font-size: inherit }
 .accepted { color: var(--good) }
 .rejected { color: var(--doubt) }
@@ -111,10 +111,21 @@ main {
 
 /* Selecting and rewriting */
 
-.bench { grid-area: bench; min-height: 10.5rem; outline: none }
+.bench { grid-area: bench; min-height: 11rem; outline: none }
 .bench > header { flex-wrap: nowrap; align-items: baseline; gap: 0.75rem }
 .bench > header > button { align-self: start; margin-top: 0.25rem }
 .strip { flex: 1; display: flex; flex-wrap: wrap; gap: 3px; max-height: 5rem; padding: 3px; overflow-y: auto; user-select: none }
-.symbol { min-width: 2.5rem; height: 2.125rem; padding: 0 0.375rem; border: 1px solid var(--border); border-radius: 7px; font-size: 1.125rem; text-align: center }
+.symbol { min-width: 2.5rem; height: 2.125rem; padding: 0 0.375rem; border: 1px solid var(--border); border-radius: 7px; text-align: center }
 .symbol:hover { background: var(--muted) }
 .symbol[aria-pressed="true"] { border-color: color-mix(in oklab, var(--highlight) 70%, var(--foreground)); background: var(--highlight); color: var(--foreground) }
+
+.bench .empty { flex: 1; display: grid; place-content: center; padding: 0; font-size: 0.875rem }
+.advice { display: flex; flex-wrap: wrap; align-items: center; gap: 0.25rem; margin: -0.375rem 0 }
+.advice .hint { flex: 1 1 14rem }
+.offers { display: flex; gap: 0.5rem; margin: 0 -3px; padding: 3px; overflow-x: auto; list-style: none }
+.offers li { flex: none; margin: 0 }
+.offer { gap: 0.875rem; height: 3.75rem; padding: 0 0.75rem; text-align: start }
+.offer small { margin-left: 0.25rem; color: var(--muted-foreground); font-weight: 400 }
+.offer .math { display: block; font-size: 1.125rem }
+.thumbnail { display: flex; align-items: center; gap: 0.25rem; color: var(--muted-foreground) }
+.thumbnail .side { width: 4.25rem; height: 2.875rem }

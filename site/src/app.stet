@@ -1,6 +1,6 @@
 import site
 import ./bench { Bench }
-import ./notebook
+import ./editor { Editor }
 import ./selection
 import ./steps { Steps }
 import ./words { say }
@@ -14,11 +14,7 @@ view Page() {
       <h1><img src="icon.svg" alt=""/>{say(:title)}</h1>
     </header>
     <main>
-      <section class="editor panel">
-        <header><h2>{say(:editor)}</h2></header>
-        <notebook.Field on.select={selection.select_text(value)}/>
-        <p id="editor-hint" class="hint">{say(:editor_hint)}</p>
-      </section>
+      <Editor/>
       <Stage/>
       <Bench/>
       <Steps/>

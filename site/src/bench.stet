@@ -1,9 +1,15 @@
 // The panel in which symbols are selected and rewritten.
 import icons { Icon }
+import widgets/menus
+import ./braid { Symbol, max_crossings }
+import ./moves { Move }
 import ./notebook
+import ./offers { insertions, offers }
 import ./selection
+import ./spelling { printed }
 import ./strip { Strip }
-import ./words { say }
+import ./thumbnail { Thumbnail }
+import ./words { name_of, say }
 
 pub view Bench() {
   <section class="bench panel" aria-label={say(:rewrite)} tabindex="-1">
@@ -19,6 +25,63 @@ pub view Bench() {
         <Icon name={icons.x}/>
       </button>
     </header>
-    <p class="hint">{say(:select_hint)}</p>
+    match (notebook.word, selection.positions) {
+      (some([]), _) => <div class="advice">
+        <p class="hint">{say(:empty_word)}</p>
+        <InsertMenu label={say(:insert)} word={[]} at={0}/>
+      </div>
+      (some(word), [_, ..]) => <Choices word={word} selected={selection.positions}/>
+      else => <p class="empty">{say(:select_hint)}</p>
+    }
   </section>
+}
+
+view Choices(word: [Symbol], selected: [Int]) {
+  live offered = offers(word, selected)
+  live advice = if @offered.moves.is_empty() {
+    say(:no_rewrites)
+  } else {
+    say(if @offered.reaches_out { :reaches_out } else { :choose_rewrite })
+  }
+
+  <div class="advice">
+    <p class="hint">{@advice}</p>
+    <InsertMenu label={say(:insert_before)} word={word} at={selected.first() else 0}/>
+    <InsertMenu label={say(:insert_after)} word={word} at={(selected.last() else -1) + 1}/>
+  </div>
+  <ul class="offers">
+    for move in @offered.moves key move.at { <li><Offer move={move} word={word}/></li> }
+  </ul>
+}
+
+view Offer(move: Move, word: [Symbol]) {
+  // The move's own undoing appears in its place, and a double click isn't meant for that.
+  <button class="offer" on.click={if event.click_count < 2 { make(move) }}>
+    <Thumbnail move={move} weave={notebook.weave}/>
+    <span>
+      <strong>{name_of(move.kind)}</strong>" "
+      <small>{say(:span(move.at + 1, move.end()))}</small>" "
+      <span class="math">"{printed(word[move.at..move.end()])} → {printed(move.replacement)}"</span>
+    </span>
+  </button>
+}
+
+view InsertMenu(label: Str, word: [Symbol], at: Size) {
+  caption = label
+
+  <menus.Menu class="ghost small" disabled={notebook.strands == 1 or word.size + 2 > max_crossings}>
+    view label() { <Icon name={icons.plus}/>{caption} }
+    for nth, move in insertions(word, at, notebook.strands) key nth {
+      <menus.MenuItem on.click={make(move)}>
+        <span class="math">{printed(move.replacement)}</span>
+      </menus.MenuItem>
+    }
+  </menus.Menu>
+}
+
+// The new symbols stay selected, to show what has changed.
+fn make(move: Move) {
+  word = notebook.word else return
+  notebook.continue_with(move.apply(word))
+  selection.select(List.filled_by(move.replacement.size, offset => move.at + offset))
 }

@@ -2,6 +2,7 @@
 import ./braid { StrandCount, Symbol, strands_needed }
 import ./moves { Move, find_move, is_move_at, is_one_move }
 import ./notation { Mistake, Span, Written }
+import ./spelling { typed }
 
 pub type Reading = word(List<Written>) | mistake(Mistake)
 
@@ -110,4 +111,10 @@ pub fn Line.symbols_in(self, range: Span) -> List<Int> {
   }
 
   positions
+}
+
+// The whole text, with a new line for each of `words` just below this one.
+pub fn Line.followed_by(self, words: [List<Symbol>], text: Str) -> Text {
+  added = words.map(word => "\n= {typed(word)}").join("")
+  "{text[..@span.end]}{added}{text[@span.end..]}"
 }

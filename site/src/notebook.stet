@@ -1,6 +1,7 @@
 // The derivation that's being written, and the line of it that's on show.
 import browser
 import extra/code_view
+import extra/undo { History }
 import ./braid { StrandCount, Symbol, max_strands, strands_needed }
 import ./derivation { Derivation, Line }
 import ./notation { Span }
@@ -14,24 +15,28 @@ const first_text = """
   = (s1 s2 s1)^2
   """
 
-pub var text: Text = first_text
+// There are more strands than `least_strands` if the words need them.
+pub data Draft { text: Text, least_strands: StrandCount = 1, caret_line: Int = 1 }
 
-// There are more strands than this if the words need them.
-var least_strands: StrandCount = 1
-var caret_line = 1
+pub var draft = Draft { text: first_text, caret_line: 4 }
+var history = History<Draft>.new()
 
-pub live derivation = Derivation(@text)
-pub live position = @derivation.position_near(@caret_line)
+// The draft as the history last saw it. Whatever has been typed since then is one step to undo.
+var settled = @draft
+
+pub live derivation = Derivation(@draft.text)
+pub live position = @derivation.position_near(@draft.caret_line)
 pub live line: Line? = @derivation.lines.get(@position)
 pub live word: List<Symbol>? = @line?.word()
 
 live drawn_word: List<Symbol> = match @line {
-  some(line) => line.word() else notation.readable_start(@text[line.span.start..line.span.end])
+  some(line) =>
+    line.word() else notation.readable_start(@draft.text[line.span.start..line.span.end])
   none => []
 }
 
 pub live fewest_strands = max(@derivation.strands_needed(), strands_needed(@drawn_word))
-pub live strands = max(@least_strands, @fewest_strands)
+pub live strands = max(@draft.least_strands, @fewest_strands)
 pub live weave = Weave(@drawn_word, @strands)
 
 live marks = @derivation.lines.filter_map(line => {
@@ -39,22 +44,61 @@ live marks = @derivation.lines.filter_map(line => {
   code_view.Mark { line: line.number, start: mistake.source.start, end: mistake.source.end }
 })
 
-pub fn show_line(number: Int) { @caret_line = number }
+live has_typing = @draft.text != @settled.text
+pub live can_undo = @has_typing or @history.can_undo()
+pub live can_redo = not @has_typing and @history.can_redo()
 
-pub fn add_strand() { @least_strands = min(@strands + 1, max_strands) }
+fn settle() {
+  if @has_typing { @history.record(@settled) }
+  @settled = @draft
+}
+
+// Replaces the draft, as one step that can be undone.
+pub fn change_to(next: Draft) {
+  settle()
+  @history.change(edit @draft, it => it = copy next)
+  @settled = @draft
+}
+
+pub fn undo() {
+  settle()
+  @history.undo(edit @draft)
+  @settled = @draft
+}
+
+pub fn redo() {
+  settle()
+  @history.redo(edit @draft)
+  @settled = @draft
+}
+
+// Goes on to `next` from the line on show, and writes it there unless it's already the next line.
+pub fn continue_with(next: List<Symbol>) {
+  current = @line else return
+  if @derivation.lines.get(@position + 1) is some(below) and below.word() == next {
+    return show_line(below.number)
+  }
+
+  text = current.followed_by([next], @draft.text)
+  change_to(Draft { ..@draft, text, caret_line: current.number + 1 })
+}
+
+pub fn show_line(number: Int) { @draft.caret_line = number }
+
+pub fn add_strand() { @draft.least_strands = min(@strands + 1, max_strands) }
 
 // Once the spare strands have gone, the count follows the words again.
 pub fn remove_strand() {
-  @least_strands = if @strands - 1 > @fewest_strands { @strands - 1 } else { 1 }
+  @draft.least_strands = if @strands - 1 > @fewest_strands { @strands - 1 } else { 1 }
 }
 
-// This is here, and not with the other views, since only this file can tie a field to `text`.
+// This is here, and not with the other views, since only this file can tie a field to `draft`.
 // `on.select` gets the part of the text that's selected, which is empty for a plain caret.
 pub view Field(on.select: Span) {
   fn follow_caret() {
     field = document.active_element?.as<HTMLTextAreaElement>() else return
     before = String.slice(field.value, 0, field.selection_start)
-    @caret_line = before.count("\n") + 1
+    @draft.caret_line = before.count("\n") + 1
     on.select(Span {
       start: before.size,
       end: String.slice(field.value, 0, field.selection_end).size,
@@ -65,10 +109,11 @@ pub view Field(on.select: Span) {
     <code_view.CodeField
       aria-label={say(:editor)}
       aria-describedby="editor-hint"
-      value={edit @text}
+      value={edit @draft.text}
       marks={@marks}
       on.input={follow_caret()}
       on.click={follow_caret()}
+      on.blur={settle()}
     />
   </div>
 }

@@ -9,6 +9,13 @@ import ./words { explain, name_of, say }
 pub view Steps() {
   live lines = notebook.derivation.lines
 
+  // In one column the list has no scrolling of its own, and the page mustn't jump from the editor.
+  task keep_the_line_in_view {
+    restart on notebook.line?.number
+    line = notebook.line else return
+    if Window.matches_media("(min-width: 60rem)") { Window.scroll_into_view("line-{line.number}") }
+  }
+
   <section class="derivation panel" aria-label={say(:derivation)}>
     <header><h2>{say(:derivation)}</h2></header>
     <ol class="steps">

@@ -68,6 +68,16 @@ pub table Say                                 | text: Literal? {
   symbol_at(symbol: Text, position: Int)      | `{symbol} at {position}`
   select_hint                                 | `Select a few symbols here, in the text or in the drawing, to see their rewrites.`
   clear_selection                             | `Clear the selection`
+
+  reaches_out                                 | `These symbols have no rewrite by themselves, but they do with their neighbors.`
+  no_rewrites                                 | `No relation rewrites these symbols, but you can always insert a pair of inverses.`
+  choose_rewrite                              | `Choose a rewrite, and it becomes the next line.`
+  empty_word                                  | `This is the identity, e. The only move is to insert a pair of inverses.`
+  span(first: Int, last: Int)                 | `symbols {first}–{last}`
+  insert_before                               | `Insert before`
+  insert_after                                | `Insert after`
+  undo                                        | `Undo`
+  redo                                        | `Redo`
 }
 
 pub Say is translated

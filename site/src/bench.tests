@@ -1,0 +1,94 @@
+import test_tabs { BrowserTab, css, role }
+import ./reading { open_with }
+
+with test_tabs
+
+fn select(tab: BrowserTab, first: Int, last: Int) {
+  for at in first..=last { tab.click(css("#symbol-{at - 1}")) }
+}
+
+test "a selection is offered its rewrites, and the one that's chosen becomes an accepted line" {
+  tab = open_with("s1 s2 s1 s3 s3' # start")
+  select(tab, 1, 5)
+  expect tab.texts(css(".offer")) == [
+    "Braid relation symbols 1–3 σ₁ σ₂ σ₁ → σ₂ σ₁ σ₂",
+    "Swap far crossings symbols 3–4 σ₁ σ₃ → σ₃ σ₁",
+    "Cancel inverses symbols 4–5 σ₃ σ₃⁻¹ → e",
+  ]
+  tab.click(css(".offer", showing: "Swap"))
+  expect tab.value("Braid words") == "s1 s2 s1 s3 s3' # start\n= s1 s2 s3 s1 s3^-1"
+  expect tab.texts(css(".conclusion")) == ["Lines 1 and 2 are the same braid, by 1 move."]
+  expect tab.texts(css(".symbol[aria-pressed=true]")) == ["σ₃", "σ₁"]
+}
+
+test "an offer's picture has the colors of the strands that it moves" {
+  tab = open_with("s2 s1 s1'")
+  select(tab, 2, 3)
+  expect [0, 1, 2].map(ink => tab.count(css(".thumbnail .rope.ink-{ink}"))) == [2, 0, 2]
+}
+
+test "a selection with no rewrite says so" {
+  tab = open_with("s1 s2' s1")
+  select(tab, 1, 3)
+  expect tab.count(css(".offer")) == 0 and tab.has_text(css(".advice"), "No relation rewrites")
+}
+
+test "a pair can be inserted on either side of a selection" {
+  (menu, added) = each(("Insert before", "s1 s2^-1 s2 s2"), ("Insert after", "s1 s2 s2^-1 s2"))
+  tab = open_with("s1 s2")
+  select(tab, 2, 2)
+  tab.click(menu)
+  tab.click(role(:menuitem, "σ₂⁻¹ σ₂"))
+  expect tab.value("Braid words") == "s1 s2\n= {added}"
+}
+
+test "a word can be cancelled down to the identity, and built up again" {
+  tab = open_with("s1 s1'")
+  select(tab, 1, 2)
+  tab.click(css(".offer"))
+  tab.click("Insert inverses")
+  tab.click(role(:menuitem, "σ₁⁻¹ σ₁"))
+  expect tab.value("Braid words") == "s1 s1'\n= e\n= s1^-1 s1"
+}
+
+test "nothing can be inserted in a word that's as long as it may be" {
+  tab = open_with("s1^299")
+  select(tab, 1, 1)
+  expect tab.is_disabled("Insert before")
+}
+
+test "a rewrite in the middle keeps the lines below, and isn't written twice" {
+  tab = open_with("s1 s2 s1 s2'\ns2 s1")
+  for _ in 0..2 {
+    tab.click(css("#line-1"))
+    select(tab, 1, 3)
+    tab.click(css(".offer"))
+    expect tab.value("Braid words") == "s1 s2 s1 s2'\n= s2 s1 s2 s2^-1\ns2 s1"
+    expect tab.texts(css(".stage h2")) == ["Line 2"]
+  }
+}
+
+test "a double click makes one move" {
+  tab = open_with("s1 s3")
+  select(tab, 1, 2)
+  tab.double_click(css(".offer"))
+  expect tab.value("Braid words") == "s1 s3\n= s3 s1"
+}
+
+test "rewrites and typing can be undone and redone" {
+  tab = open_with("s1 s3")
+  select(tab, 1, 2)
+  tab.click(css(".offer"))
+  tab.click("Undo")
+  expect tab.value("Braid words") == "s1 s3"
+  tab.click("Redo")
+  expect tab.value("Braid words") == "s1 s3\n= s3 s1"
+
+  tab.click("Undo")
+  tab.type("Braid words", "s2")
+  expect tab.is_disabled("Redo")
+  tab.click("Undo")
+  expect tab.value("Braid words") == "s1 s3"
+  tab.click("Undo")
+  expect tab.value("Braid words").contains("full twist") and tab.is_disabled("Undo")
+}

@@ -1,0 +1,31 @@
+// The panel in which the derivation is typed.
+import icons { Icon }
+import ./notebook
+import ./selection
+import ./words { say }
+
+pub view Editor() {
+  <section class="editor panel">
+    <header>
+      <h2>{say(:editor)}</h2>
+      <button
+        class="ghost icon small"
+        aria-label={say(:undo)}
+        disabled={not notebook.can_undo}
+        on.click={notebook.undo()}
+      >
+        <Icon name={icons.undo_2}/>
+      </button>
+      <button
+        class="ghost icon small"
+        aria-label={say(:redo)}
+        disabled={not notebook.can_redo}
+        on.click={notebook.redo()}
+      >
+        <Icon name={icons.redo_2}/>
+      </button>
+    </header>
+    <notebook.Field on.select={selection.select_text(value)}/>
+    <p id="editor-hint" class="hint">{say(:editor_hint)}</p>
+  </section>
+}

@@ -1,0 +1,36 @@
+// A small before-and-after picture of a move, with just the strands that take part in it.
+import icons { Icon }
+import ./band { Point }
+import ./braid { Symbol, max_strands }
+import ./diagram { Diagram }
+import ./joining
+import ./moves { Move }
+import ./ropes { Ropes, frame_around }
+import ./weave { Weave }
+
+pub view Thumbnail(move: Move, weave: Weave) {
+  replaced = weave.word[move.at..move.end()]
+  rows = rows_crossed(replaced)
+  arriving = Weave(weave.word[..move.at], weave.strands).arrivals
+  inks = rows.map(row => joining.inks[arriving[row]])
+
+  <span class="thumbnail" aria-hidden="true">
+    <Side word={replaced} rows={rows} inks={inks}/>
+    <Icon name={icons.arrow_right}/>
+    <Side word={move.replacement} rows={rows} inks={inks}/>
+  </span>
+}
+
+view Side(word: [Symbol], rows: [Int], inks: [Int]) {
+  close_up = word.map(symbol => Symbol { ..symbol, index: rows.count(row => row < symbol.index) })
+  diagram = Diagram(Weave(close_up, rows.size), 0.0)
+
+  <svg class="side" viewBox={frame_around(diagram.points(), 8.0, Point { x: 0.0, y: 0.0 })}>
+    <Ropes diagram={diagram} inks={inks}/>
+  </svg>
+}
+
+fn rows_crossed(word: [Symbol]) -> List<Int> {
+  rows = List.filled_by(max_strands, row => row)
+  rows.filter(row => word.any(symbol => symbol.carry(row) != row))
+}
