@@ -91,7 +91,7 @@ main {
 
 .math { font: italic 1.25rem var(--font-math) }
 .derivation { grid-area: derivation }
-.steps { flex: 1; margin: 0 -0.5rem; padding: 2px; overflow-y: auto; list-style: none }
+.steps { flex: 1; outline: none; margin: 0 -0.5rem; padding: 2px; overflow-y: auto; list-style: none }
 .steps li { margin: 0 }
 .line { display: flex; justify-content: start; align-items: baseline; gap: 0.625rem; width: 100%; padding: 0.375rem 0.5rem; border-radius: 8px; text-align: start; white-space: normal }
 .line:hover { background: var(--muted) }
@@ -103,6 +103,7 @@ main {
 .step > svg { flex: none; width: 1.25rem; height: 1rem; margin-top: 0.125rem }
 .step .math { margin-left: 0.25rem; color: var(--muted-foreground); font-size: 1.0625rem }
 .step small { display: block; color: var(--muted-foreground); font-size: inherit }
+.step .link { font-size: inherit }
 .accepted { color: var(--good) }
 .rejected { color: var(--doubt) }
 

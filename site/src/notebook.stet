@@ -79,8 +79,13 @@ pub fn continue_with(next: List<Symbol>) {
     return show_line(below.number)
   }
 
-  text = current.followed_by([next], @draft.text)
-  change_to(Draft { ..@draft, text, caret_line: current.number + 1 })
+  write_below(current, [next])
+}
+
+// Shows the first of the new lines.
+pub fn write_below(above: Line, words: [List<Symbol>]) {
+  text = above.followed_by(words, @draft.text)
+  change_to(Draft { ..@draft, text, caret_line: above.number + 1 })
 }
 
 pub fn show_line(number: Int) { @draft.caret_line = number }

@@ -3,6 +3,7 @@ import icons { Icon }
 import ./braid { Symbol, shared_ends }
 import ./derivation { Line, Verdict }
 import ./notebook
+import ./search { bridge }
 import ./spelling { printed }
 import ./words { explain, name_of, say }
 
@@ -18,7 +19,7 @@ pub view Steps() {
 
   <section class="derivation panel" aria-label={say(:derivation)}>
     <header><h2>{say(:derivation)}</h2></header>
-    <ol class="steps">
+    <ol class="steps" tabindex="-1">
       for position, line in @lines key position {
         <li>
           if notebook.derivation.verdicts.get(position - 1) is some(verdict) {
@@ -59,14 +60,23 @@ view Step(verdict: Verdict, before: Line, after: Line) {
         <Change from={@one[move.at..move.end()]} to={move.replacement}/>
       </p>
     </div>
-    :rejected => <Rejection one={@one} other={@other}/>
+    :rejected => <Rejection above={before} one={@one} other={@other}/>
     :restated => <div class="step"><Icon name={icons.equal}/><p>{say(:restated)}</p></div>
     :unchecked => <div class="step"><Icon name={icons.ellipsis}/><p>{say(:unchecked)}</p></div>
   }
 }
 
 // A question mark, and not a cross, since all that's known is that a step is missing.
-view Rejection(one: [Symbol], other: [Symbol]) {
+view Rejection(above: Line, one: List<Symbol>, other: List<Symbol>) {
+  var searched_in_vain: (List<Symbol>, List<Symbol>)? = none
+
+  fn fill_gap() {
+    match bridge(one, other) {
+      some(words) => notebook.write_below(above, words)
+      none => @searched_in_vain = (one, other)
+    }
+  }
+
   (head, tail) = shared_ends(one, other)
 
   <div class="step rejected">
@@ -75,6 +85,14 @@ view Rejection(one: [Symbol], other: [Symbol]) {
       <strong>{say(:rejected)}</strong>
       <Change from={one[head..one.size - tail]} to={other[head..other.size - tail]}/>
       <small>{say(:rejected_hint)}</small>
+      " "
+      <span role="status">
+        if @searched_in_vain == (one, other) {
+          <small>{say(:search_failed)}</small>
+        } else {
+          <button class="link" on.click={fill_gap()}>{say(:search)}</button>
+        }
+      </span>
     </p>
   </div>
 }

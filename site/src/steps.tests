@@ -3,6 +3,8 @@ import ./reading { crossings_drawn, open_with }
 
 with test_tabs
 
+const look = "Look for the missing moves"
+
 test "each accepted step names its move and the symbols that it rewrote" {
   tab = open_with("s3 s1 s2 s1 s2'\ns3 s2 s1 s2 s2'\ns3 s2 s1\ns3 s2 s1 s4' s4\ns3 s2 s4' s1 s4")
   expect tab.texts(css(".step")) == [
@@ -18,7 +20,7 @@ test "a rejected step is told the same thing, whether or not its braids are equa
   (second_line, change) = each(("s3", "σ₁ σ₂ σ₂⁻¹ σ₁⁻¹ → e"), ("s3 s2 s1 s2' s1'", "σ₁ σ₂ → σ₂ σ₁"))
   tab = open_with("s3 s1 s2 s2' s1'\n\n{second_line}")
   expect tab.texts(css(".step p"))
-    == ["Not one move {change} The two lines may still be the same braid."]
+    == ["Not one move {change} The two lines may still be the same braid. {look}"]
   expect tab.texts(css(".conclusion"))
     == ["There's a gap from line 1 to line 3, so this shows nothing yet, either way."]
 }
@@ -41,4 +43,22 @@ test "clicking a line draws it" {
   tab.click(css("#line-1"))
   expect tab.texts(css(".line[aria-current] .math")) == ["σ₁⁻¹ σ₁⁻¹"]
   expect crossings_drawn(tab) == ["2 over 1 -", "1 over 2 -"]
+}
+
+test "the missing moves are written into the gap, and checked" {
+  tab = open_with("s1 s2 s1 s2'\ns2 s1 # goal")
+  tab.click(look)
+  expect tab.value("Braid words") == "s1 s2 s1 s2'\n= s2 s1 s2 s2^-1\ns2 s1 # goal"
+  expect tab.texts(css(".conclusion")) == ["Lines 1 and 3 are the same braid, by 2 moves."]
+  tab.click("Undo")
+  expect tab.count(css(".rejected")) == 1
+}
+
+test "a search that fails claims nothing, and is offered again for other words" {
+  tab = open_with("s1 s2\ns2 s1")
+  tab.click(look)
+  expect tab.is_visible("A short search found no way across. That doesn't show that there is none.")
+  expect tab.value("Braid words") == "s1 s2\ns2 s1" and not tab.is_visible(look)
+  tab.press_in("Braid words", "'")
+  expect tab.is_visible(look)
 }

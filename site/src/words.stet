@@ -78,6 +78,10 @@ pub table Say                                 | text: Literal? {
   insert_after                                | `Insert after`
   undo                                        | `Undo`
   redo                                        | `Redo`
+
+  // Looking for missing moves.
+  search | `Look for the missing moves`
+  search_failed | `A short search found no way across. That doesn't show that there is none.`
 }
 
 pub Say is translated
