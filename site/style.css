@@ -21,6 +21,7 @@ body { background: var(--desk) }
 .top { display: flex; flex-wrap: wrap; align-items: center; gap: 0.25rem; padding: 0.625rem 0.25rem }
 .top h1 { display: flex; align-items: center; gap: 0.625rem; margin: 0 auto 0 0; font-size: 1.375rem }
 .top img { width: 1.75rem }
+.menu-heading { margin: 0; padding: 0.5rem 0.5rem 0.125rem; color: var(--muted-foreground); font-size: 0.75rem }
 
 main {
   flex: 1;
@@ -54,7 +55,8 @@ main {
 
 .stage { grid-area: stage; display: grid; grid-template: auto minmax(0, 1fr) / minmax(0, 1fr) 15rem; column-gap: 1rem }
 .stage > header { grid-column: 1 / -1 }
-.stepper { display: flex; align-items: center; font-size: 0.875rem }
+.stage > header h2 { margin: 0 }
+.stepper { display: flex; margin-left: auto; align-items: center; font-size: 0.875rem }
 .stepper output { min-width: 4.5rem; text-align: center }
 .easel { position: relative; flex: 1; min-height: 0; display: grid; grid-template: minmax(0, 1fr) / minmax(0, 1fr) }
 .caution { position: absolute; inset: auto auto 0 0; color: var(--doubt); font-size: 0.875rem }

@@ -3,16 +3,14 @@ import ./bench { Bench }
 import ./editor { Editor }
 import ./selection
 import ./steps { Steps }
-import ./words { say }
+import ./top_bar { TopBar }
 import ./stage { Stage }
 
 const config = site.Config { base: "./", stylesheets: ["style.css", "picture.css"] }
 
 view Page() {
   <div class="app" on.keydown.escape={selection.clear()}>
-    <header class="top">
-      <h1><img src="icon.svg" alt=""/>{say(:title)}</h1>
-    </header>
+    <TopBar/>
     <main>
       <Editor/>
       <Stage/>

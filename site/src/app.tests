@@ -44,3 +44,12 @@ test "spare strands can be added and removed, but not those that a word needs" {
   tab.type("Braid words", "s11")
   expect tab.is_disabled("Add a strand")
 }
+
+test "the arrows step through the lines, and skip blank ones" {
+  tab = open_with("s1\n\ns2")
+  expect tab.is_disabled("Next line")
+  tab.click("Previous line")
+  expect tab.texts(css(".stage h2")) == ["Line 1"] and tab.is_disabled("Previous line")
+  tab.click("Next line")
+  expect tab.texts(css(".stage h2")) == ["Line 3"]
+}

@@ -4,21 +4,17 @@ import extra/code_view
 import extra/undo { History }
 import ./braid { StrandCount, Symbol, max_strands, strands_needed }
 import ./derivation { Derivation, Line }
+import ./examples { Example }
 import ./notation { Span }
 import ./words { say }
 import ./weave { Weave }
 
-const first_text = """
-  # A full twist is two half twists.
-  (s1 s2)^3
-  = s1 s2 s1 s1 s2 s1
-  = (s1 s2 s1)^2
-  """
+const first_example = Example.full_twist
 
 // There are more strands than `least_strands` if the words need them.
 pub data Draft { text: Text, least_strands: StrandCount = 1, caret_line: Int = 1 }
 
-pub var draft = Draft { text: first_text, caret_line: 4 }
+pub var draft = Draft { text: first_example.text(), caret_line: first_example.opening_line() }
 var history = History<Draft>.new()
 
 // The draft as the history last saw it. Whatever has been typed since then is one step to undo.

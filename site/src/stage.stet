@@ -14,6 +14,8 @@ pub view Stage() {
       <h2>
         if notebook.line is some(line) { {say(:line(line.number))} } else { {say(:drawing)} }
       </h2>
+      <LineArrow offset={-1} label={say(:previous_line)} icon={icons.chevron_up}/>
+      <LineArrow offset={1} label={say(:next_line)} icon={icons.chevron_down}/>
       <StrandStepper/>
       <button class="primary small" on.click={joining.set_joined(not joining.is_joined)}>
         <Icon name={if joining.is_joined { icons.scissors } else { icons.refresh_cw }}/>
@@ -30,6 +32,19 @@ pub view Stage() {
     </div>
     <Facts/>
   </section>
+}
+
+view LineArrow(offset: Int, label: Str, icon: icons.Drawing) {
+  live target = notebook.derivation.lines.get(notebook.position + offset)
+
+  <button
+    class="ghost icon small"
+    aria-label={label}
+    disabled={@target is none}
+    on.click={if @target is some(line) { notebook.show_line(line.number) }}
+  >
+    <Icon name={icon}/>
+  </button>
 }
 
 view StrandStepper() {

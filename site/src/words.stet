@@ -80,8 +80,27 @@ pub table Say                                 | text: Literal? {
   redo                                        | `Redo`
 
   // Looking for missing moves.
-  search | `Look for the missing moves`
-  search_failed | `A short search found no way across. That doesn't show that there is none.`
+  search                                      | `Look for the missing moves`
+  search_failed                               | `A short search found no way across. That doesn't show that there is none.`
+
+  // The examples.
+  examples                                    | `Examples`
+  knots_and_links                             | `Knots and links`
+  derivations                                 | `Derivations and puzzles`
+  trefoil                                     | `Trefoil knot`
+  figure_eight                                | `Figure-eight knot`
+  hopf                                        | `Hopf link`
+  solomon                                     | `Solomon's link`
+  whitehead                                   | `Whitehead link`
+  borromean                                   | `Borromean rings`
+  turks_head                                  | `Turk's head knot`
+  torus                                       | `Torus link T(4, 6)`
+  full_twist                                  | `A full twist is two half twists`
+  conjugates                                  | `Neighbors are conjugate`
+  untangle                                    | `Puzzle: untangle it in 4 moves`
+  pass_through                                | `Puzzle: pass a twist in 4 moves`
+  previous_line                               | `Previous line`
+  next_line                                   | `Next line`
 }
 
 pub Say is translated

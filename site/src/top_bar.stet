@@ -1,0 +1,38 @@
+// The page's title, and the buttons that aren't about any one line.
+import icons { Icon }
+import widgets/menus
+import ./examples { Example }
+import ./joining
+import ./notebook { Draft }
+import ./words { say }
+
+pub view TopBar() {
+  <header class="top">
+    <h1><img src="icon.svg" alt=""/>{say(:title)}</h1>
+    <menus.Menu class="ghost">
+      view label() { <Icon name={icons.shapes}/>{say(:examples)} }
+      <ExampleGroup
+        title={say(:knots_and_links)}
+        examples={Example.all.filter(it => it.kind == :link)}
+      />
+      <ExampleGroup
+        title={say(:derivations)}
+        examples={Example.all.filter(it => it.kind != :link)}
+      />
+    </menus.Menu>
+  </header>
+}
+
+view ExampleGroup(title: Str, examples: [Example]) {
+  <div role="group" aria-label={title}>
+    <p class="menu-heading" aria-hidden="true">{title}</p>
+    for example in examples key example.name {
+      <menus.MenuItem on.click={open(example)}>{say(example.title)}</menus.MenuItem>
+    }
+  </div>
+}
+
+fn open(example: Example) {
+  notebook.change_to(Draft { text: example.text(), caret_line: example.opening_line() })
+  joining.set_joined(example.kind == :link)
+}

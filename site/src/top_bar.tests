@@ -1,0 +1,49 @@
+import test_tabs { BrowserTab, css, open_tab, role }
+import ./reading { open_with }
+
+with test_tabs
+
+fn choose(tab: BrowserTab, example: Str) {
+  tab.click("Examples")
+  tab.click(role(:menuitem, example))
+}
+
+test "each knot or link has the loops and the linking numbers that the books give it" {
+  tab = open_tab("/")
+  for (name, loops, numbers) in [
+    ("Trefoil knot", 1, ""),
+    ("Figure-eight knot", 1, ""),
+    ("Hopf link", 2, "+1"),
+    ("Solomon's link", 2, "+2"),
+    ("Whitehead link", 2, "0"),
+    ("Borromean rings", 3, "0 0 0"),
+    ("Turk's head knot", 1, ""),
+    ("Torus link T(4, 6)", 2, "+6"),
+  ] {
+    choose(tab, name)
+    expect tab.count(css(".loops li")) == loops
+    expect tab.texts(css(".linkings td:last-child")).join(" ") == numbers
+  }
+}
+
+test "the worked derivation is accepted" {
+  tab = open_tab("/")
+  choose(tab, "Neighbors are conjugate")
+  expect tab.texts(css(".conclusion")) == ["Lines 2 and 5 are the same braid, by 3 moves."]
+}
+
+test "each puzzle can be solved in as many moves as it says" {
+  tab = open_tab("/")
+  choose(tab, each("Puzzle: untangle it in 4 moves", "Puzzle: pass a twist in 4 moves"))
+  tab.click("Look for the missing moves")
+  expect tab.texts(css(".conclusion")) == ["Lines 2 and 6 are the same braid, by 4 moves."]
+}
+
+test "an example drops the spare strands, and Undo brings back the work that it replaced" {
+  tab = open_with("s1 s2")
+  tab.click("Add a strand")
+  choose(tab, "Trefoil knot")
+  expect tab.is_visible("2 strands")
+  tab.click("Undo")
+  expect tab.value("Braid words") == "s1 s2" and tab.is_visible("4 strands")
+}
