@@ -1,4 +1,5 @@
 import site
+import widgets/toasts
 import ./bench { Bench }
 import ./editor { Editor }
 import ./selection
@@ -17,5 +18,6 @@ view Page() {
       <Bench/>
       <Steps/>
     </main>
+    <toasts.ToastList/>
   </div>
 }

@@ -49,6 +49,11 @@ fn settle() {
   @settled = @draft
 }
 
+pub fn start_from(first: Draft) {
+  @draft = first
+  @settled = first
+}
+
 // Replaces the draft, as one step that can be undone.
 pub fn change_to(next: Draft) {
   settle()

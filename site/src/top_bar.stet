@@ -3,6 +3,7 @@ import icons { Icon }
 import widgets/menus
 import ./examples { Example }
 import ./joining
+import ./keeping
 import ./notebook { Draft }
 import ./words { say }
 
@@ -20,6 +21,7 @@ pub view TopBar() {
         examples={Example.all.filter(it => it.kind != :link)}
       />
     </menus.Menu>
+    <button class="ghost" on.click={keeping.copy_link()}><Icon name={icons.link}/>{say(:share)}</button>
   </header>
 }
 

@@ -101,6 +101,13 @@ pub table Say                                 | text: Literal? {
   pass_through                                | `Puzzle: pass a twist in 4 moves`
   previous_line                               | `Previous line`
   next_line                                   | `Next line`
+
+  // Sharing.
+  share | `Copy link`
+  copied | `The link to this derivation is copied.`
+  not_copied | `This browser wouldn't copy the link.`
+  opened_link | `Opened the link's derivation. Undo brings back your own.`
+  broken_link | `That link is incomplete, so nothing was opened.`
 }
 
 pub Say is translated

@@ -1,0 +1,51 @@
+import test_tabs { BrowserTab, css, open_tab }
+import ./reading { open_with }
+
+with test_tabs
+
+fn link_from(tab: BrowserTab) -> Text {
+  tab.click("Copy link")
+  "/#{tab.copied()?.cut('#').1 else panic("a link has been copied")}"
+}
+
+test "a reload keeps the text, the strands, the line and the closure" {
+  tab = open_with("s1\ns1 (")
+  for button in ["Add a strand", "Previous line", "Join the ends"] { tab.click(button) }
+  tab.reload()
+  expect tab.value("Braid words") == "s1\ns1 (" and tab.is_disabled("Undo")
+  expect tab.texts(css(".loops li")) == ["A strands 1, 2", "B strand 3"]
+}
+
+test "two tabs each keep their own work, and a third gets the latest" {
+  (first, second) = (open_with("s1"), open_with("s2"))
+  expect open_tab("/").value("Braid words") == "s2"
+  first.reload()
+  second.reload()
+  expect first.value("Braid words") == "s1" and second.value("Braid words") == "s2"
+}
+
+test "a link opens the same work for someone else, once, and they can get their own back" {
+  sender = open_with("σ₁² # 100% \"đúng\" & +")
+  sender.click("Add a strand")
+  sender.click("Join the ends")
+
+  friend = open_tab("/", browser: "phone")
+  friend.type("Braid words", "s5")
+  friend.visit(link_from(sender))
+  expect friend.value("Braid words") == "σ₁² # 100% \"đúng\" & +"
+  expect friend.texts(css(".facts h3")) == ["3 loops: a link"]
+  friend.click("Undo")
+  friend.reload()
+  expect friend.value("Braid words") == "s5"
+}
+
+test "a link works in a browser that has never seen the page" {
+  expect open_tab(link_from(open_with("s2")), browser: "phone").value("Braid words") == "s2"
+}
+
+test "a link that was cut short changes nothing, and says so" {
+  tab = open_with("s1 s2")
+  tab.visit(link_from(tab).first_bytes(20))
+  expect tab.is_visible("That link is incomplete, so nothing was opened.")
+  expect tab.value("Braid words") == "s1 s2"
+}
