@@ -132,3 +132,41 @@ main {
 .offer .math { display: block; font-size: 1.125rem }
 .thumbnail { display: flex; align-items: center; gap: 0.25rem; color: var(--muted-foreground) }
 .thumbnail .side { width: 4.25rem; height: 2.875rem }
+
+/* The help sheet */
+
+.help { width: min(46rem, 100vw - 1.5rem); max-width: none; background: var(--paper); font-size: 0.875rem }
+.help header { display: flex; align-items: center; justify-content: space-between }
+.help h2 { font: 700 1.25rem var(--font-heading) }
+.notation { display: grid; grid-template-columns: minmax(6rem, 11.5rem) minmax(50%, 1fr); gap: 0.375rem 1rem }
+.notation dt { display: flex; flex-wrap: wrap; align-items: start; gap: 0.25rem }
+.notation dd, .sample p { margin: 0 }
+.sample { display: flex; flex-wrap: wrap; align-items: center; gap: 0.25rem 1rem }
+.sample .thumbnail { width: 11.5rem }
+.sample p { flex: 1 1 16rem }
+
+/* On a narrow screen, the panels go in one column and the page scrolls. */
+
+@media (width < 60rem) {
+  .app { height: auto; padding: 0 0.5rem 1rem }
+  main { grid-template: "editor" "stage" "bench" "derivation" / minmax(0, 1fr); gap: 0.5rem }
+  .panel { padding: 0.625rem 0.75rem }
+  .editor { --code-min-height: 6rem }
+  .easel { height: min(88vw, 28rem) }
+}
+
+@media (width < 40rem) {
+  .top h1 { width: 100% }
+  .top > button, .top > a { padding-inline: 0.4375rem; font-size: 0.8125rem }
+  .stage { grid-template: none / minmax(0, 1fr) }
+  .stage > header .primary { flex: 1 0 100% }
+  .facts { padding: 0.625rem 0 0; border: 0; border-top: 1px solid var(--border) }
+  .bench > header { flex-wrap: wrap; gap: 0.25rem }
+  .strip { flex-basis: 100%; order: 1; max-height: 9rem }
+  .symbol { height: 2.5rem }
+  .advice { margin: 0 }
+  .offers { flex-direction: column; max-height: 17rem }
+  .offer { justify-content: start; width: 100%; height: auto; padding-block: 0.375rem; white-space: normal }
+  .offer small { white-space: nowrap }
+  .offer .side { width: 3.25rem }
+}

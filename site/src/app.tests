@@ -53,3 +53,13 @@ test "the arrows step through the lines, and skip blank ones" {
   tab.click("Next line")
   expect tab.texts(css(".stage h2")) == ["Line 3"]
 }
+
+test "the page fits a phone, and a finger can make a move" {
+  tab = open_with("s1 s2 s1 s3^20")
+  tab.resize(360, 740)
+  for symbol in ["σ₁ at 1", "σ₂ at 2", "σ₁ at 3"] { tab.tap(symbol) }
+  tab.tap("Join the ends")
+  expect not tab.overflows_horizontally(css("html"))
+  tab.tap(css(".offer"))
+  expect tab.texts(css(".conclusion")) == ["Lines 1 and 2 are the same braid, by 1 move."]
+}

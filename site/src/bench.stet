@@ -2,6 +2,7 @@
 import icons { Icon }
 import widgets/menus
 import ./braid { Symbol, max_crossings }
+import ./joining
 import ./moves { Move }
 import ./notebook
 import ./offers { insertions, offers }
@@ -9,6 +10,7 @@ import ./selection
 import ./spelling { printed }
 import ./strip { Strip }
 import ./thumbnail { Thumbnail }
+import ./weave { Weave }
 import ./words { name_of, say }
 
 pub view Bench() {
@@ -55,13 +57,20 @@ view Choices(word: [Symbol], selected: [Int]) {
 }
 
 view Offer(move: Move, word: [Symbol]) {
+  replaced = word[move.at..move.end()]
+  arriving = Weave(word[..move.at], notebook.strands).arrivals
+
   // The move's own undoing appears in its place, and a double click isn't meant for that.
   <button class="offer" on.click={if event.click_count < 2 { make(move) }}>
-    <Thumbnail move={move} weave={notebook.weave}/>
+    <Thumbnail
+      from={replaced}
+      to={move.replacement}
+      row_inks={arriving.map(it => joining.inks[it])}
+    />
     <span>
       <strong>{name_of(move.kind)}</strong>" "
       <small>{say(:span(move.at + 1, move.end()))}</small>" "
-      <span class="math">"{printed(word[move.at..move.end()])} → {printed(move.replacement)}"</span>
+      <span class="math">"{printed(replaced)} → {printed(move.replacement)}"</span>
     </span>
   </button>
 }

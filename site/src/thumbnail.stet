@@ -3,21 +3,18 @@ import icons { Icon }
 import ./band { Point }
 import ./braid { Symbol, max_strands }
 import ./diagram { Diagram }
-import ./joining
-import ./moves { Move }
 import ./ropes { Ropes, frame_around }
 import ./weave { Weave }
 
-pub view Thumbnail(move: Move, weave: Weave) {
-  replaced = weave.word[move.at..move.end()]
-  rows = rows_crossed(replaced)
-  arriving = Weave(weave.word[..move.at], weave.strands).arrivals
-  inks = rows.map(row => joining.inks[arriving[row]])
+// `row_inks` has the color of the strand in each row, just before the move.
+pub view Thumbnail(from: [Symbol], to: [Symbol], row_inks: [Int]) {
+  rows = rows_crossed(from)
+  inks = rows.map(row => row_inks[row])
 
   <span class="thumbnail" aria-hidden="true">
-    <Side word={replaced} rows={rows} inks={inks}/>
+    <Side word={from} rows={rows} inks={inks}/>
     <Icon name={icons.arrow_right}/>
-    <Side word={move.replacement} rows={rows} inks={inks}/>
+    <Side word={to} rows={rows} inks={inks}/>
   </span>
 }
 

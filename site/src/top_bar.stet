@@ -2,12 +2,15 @@
 import icons { Icon }
 import widgets/menus
 import ./examples { Example }
+import ./help { Help }
 import ./joining
 import ./keeping
 import ./notebook { Draft }
 import ./words { say }
 
 pub view TopBar() {
+  var is_helping = false
+
   <header class="top">
     <h1><img src="icon.svg" alt=""/>{say(:title)}</h1>
     <menus.Menu class="ghost">
@@ -21,8 +24,14 @@ pub view TopBar() {
         examples={Example.all.filter(it => it.kind != :link)}
       />
     </menus.Menu>
-    <button class="ghost" on.click={keeping.copy_link()}><Icon name={icons.link}/>{say(:share)}</button>
+    <button class="ghost" on.click={keeping.copy_link()}>
+      <Icon name={icons.link}/>{say(:share)}
+    </button>
+    <button class="ghost" on.click={@is_helping = true}>
+      <Icon name={icons.book_open}/>{say(:help)}
+    </button>
   </header>
+  if @is_helping { <Help on.close={@is_helping = false}/> }
 }
 
 view ExampleGroup(title: Str, examples: [Example]) {

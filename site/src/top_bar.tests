@@ -47,3 +47,13 @@ test "an example drops the spare strands, and Undo brings back the work that it 
   tab.click("Undo")
   expect tab.value("Braid words") == "s1 s2" and tab.is_visible("4 strands")
 }
+
+test "the help sheet shows each move, and every spelling in it can be read" {
+  tab = open_tab("/")
+  tab.click("Help")
+  expect tab.texts(css(".sample .math")) == ["σ₁ σ₁⁻¹ = e", "σ₁ σ₃ = σ₃ σ₁", "σ₁ σ₂ σ₁ = σ₂ σ₁ σ₂"]
+  spellings = tab.texts(css(".notation code"))
+  tab.click("Close")
+  tab.type("Braid words", spellings.join("\n"))
+  expect tab.count(css(".line .math")) == 9 and tab.count(css(".line .mistake")) == 0
+}

@@ -103,11 +103,28 @@ pub table Say                                 | text: Literal? {
   next_line                                   | `Next line`
 
   // Sharing.
-  share | `Copy link`
-  copied | `The link to this derivation is copied.`
-  not_copied | `This browser wouldn't copy the link.`
-  opened_link | `Opened the link's derivation. Undo brings back your own.`
-  broken_link | `That link is incomplete, so nothing was opened.`
+  share                                       | `Copy link`
+  copied                                      | `The link to this derivation is copied.`
+  not_copied                                  | `This browser wouldn't copy the link.`
+  opened_link                                 | `Opened the link's derivation. Undo brings back your own.`
+  broken_link                                 | `That link is incomplete, so nothing was opened.`
+
+  // The help sheet.
+  help                                        | `Help`
+  close                                       | `Close`
+  help_writing                                | `Writing a word`
+  help_generator                              | `The strand in row 1 passes over the one in row 2. Rows count from the top, and words read from the left.`
+  help_inverse                                | `The inverse, in which it passes under.`
+  help_power                                  | `Powers and groups, which are expanded into single crossings.`
+  help_identity                               | `The identity, which has no crossings.`
+  help_comment                                | `A comment. A line may also start with “=”.`
+  help_moves                                  | `The permitted moves`
+  help_steps                                  | `A step is accepted if it makes just one of these moves, in one place and in either direction. A step that isn't accepted may only need more lines.`
+  help_cancel                                 | `A symbol and its inverse, in either order, can be cancelled or inserted.`
+  help_commute                                | `Symbols whose numbers differ by 2 or more can be swapped, whatever their signs.`
+  help_slide                                  | `The numbers are neighbors. With inverses, σᵢᵃ σⱼᵇ σᵢᶜ = σⱼᶜ σᵢᵇ σⱼᵃ holds for signs a, b and c unless they alternate.`
+  help_closure                                | `Closing a braid`
+  help_linking                                | `Each row's end is joined to its own start. The linking number of two loops is half the sum of the signs where they cross each other. A generator is right-handed and counts +1, and an inverse counts −1.`
 }
 
 pub Say is translated
