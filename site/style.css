@@ -8,6 +8,7 @@
   --font-math: "STIX Two Text", Cambria, "Times New Roman", "DejaVu Serif", serif;
   --desk: light-dark(#f3eee4, #151413);
   --paper: light-dark(#fffdf8, #201e1c);
+  --background: var(--paper);
   --highlight: light-dark(#ffe28a, #6b5410);
   --good: light-dark(#1d7343, #6fd39a);
   --doubt: light-dark(#9a4a00, #f2b066);
@@ -27,7 +28,11 @@ main {
   flex: 1;
   min-height: 0;
   display: grid;
-  grid-template: "editor stage" auto "derivation stage" minmax(0, 1fr) "derivation bench" auto / minmax(20rem, 30%) minmax(0, 1fr);
+  grid-template:
+    "editor     stage facts" auto
+    "derivation stage facts" minmax(0, 1fr)
+    "derivation bench bench" auto
+    / minmax(18rem, 29%) minmax(0, 1fr) 16rem;
   gap: 0.75rem;
 }
 
@@ -53,8 +58,7 @@ main {
 
 /* The stage */
 
-.stage { grid-area: stage; display: grid; grid-template: auto minmax(0, 1fr) / minmax(0, 1fr) 15rem; column-gap: 1rem }
-.stage > header { grid-column: 1 / -1 }
+.stage { grid-area: stage }
 .stage > header h2 { margin: 0 }
 .stepper { display: flex; margin-left: auto; align-items: center; font-size: 0.875rem }
 .stepper output { min-width: 4.5rem; text-align: center }
@@ -63,19 +67,20 @@ main {
 
 /* What's counted */
 
-.facts { display: flex; flex-direction: column; gap: 0.625rem; padding-left: 1rem; border-left: 1px solid var(--border); overflow-y: auto; font-size: 0.875rem }
+.facts { grid-area: facts; overflow-y: auto; font-size: 0.875rem }
 .facts > * { flex: none; margin: 0 }
-.facts h3 { font: 700 1.25rem var(--font-heading) }
-.facts h4, .figures dt { color: var(--muted-foreground); font-size: 0.8125rem; font-weight: 400 }
+.facts h2 { line-height: 2rem }
+.facts h3, .figures dt { color: var(--muted-foreground); font-size: 0.8125rem; font-weight: 400 }
 .facts ul { display: flex; flex-wrap: wrap; gap: 0.375rem 1rem; padding: 0; list-style: none }
 .facts li { margin: 0 }
 .figures { display: flex; gap: 1.5rem }
 .figures dd { margin: 0; font: 1.75rem var(--font-heading) }
 .pair { display: inline-flex; gap: 0.25rem }
-.facts .linkings { --background: var(--paper) }
+.facts .linkings { margin-inline: -0.5rem }
 .linkings td { font-weight: 600 }
 .linkings tr:has([aria-pressed="true"]) { --row-background: color-mix(in oklab, var(--highlight) 45%, var(--paper)) }
-.sum { font-weight: 600; text-wrap: balance }
+.sum { font: 1.375rem var(--font-heading) }
+.facts .working { position: sticky; bottom: -0.75rem; z-index: 3; margin-block: -0.5rem -0.75rem; padding-block: 0.5rem 0.75rem; background: var(--paper) }
 
 .bead {
   display: inline-grid;
@@ -149,22 +154,22 @@ main {
 
 @media (width < 60rem) {
   .app { height: auto; padding: 0 0.5rem 1rem }
-  main { grid-template: "editor" "stage" "bench" "derivation" / minmax(0, 1fr); gap: 0.5rem }
+  main { grid-template: "editor editor" "stage facts" 30rem "bench bench" "derivation derivation" / minmax(0, 1fr) 15rem; gap: 0.5rem }
   .panel { padding: 0.625rem 0.75rem }
   .editor { --code-min-height: 6rem }
-  .easel { height: min(88vw, 28rem) }
 }
 
 @media (width < 40rem) {
   .top h1 { width: 100% }
   .top > button, .top > a { padding-inline: 0.4375rem; font-size: 0.8125rem }
-  .stage { grid-template: none / minmax(0, 1fr) }
+  main { grid-template: "editor" "stage" "bench" "facts" "derivation" / minmax(0, 1fr) }
+  .easel { flex: none; height: min(100vw, 28rem) }
   .stage > header .primary { flex: 1 0 100% }
-  .facts { padding: 0.625rem 0 0; border: 0; border-top: 1px solid var(--border) }
   .bench > header { flex-wrap: wrap; gap: 0.25rem }
   .strip { flex-basis: 100%; order: 1; max-height: 9rem }
   .symbol { height: 2.5rem }
   .advice { margin: 0 }
+  .advice .hint { flex-basis: 100% }
   .offers { flex-direction: column; max-height: 17rem }
   .offer { justify-content: start; width: 100%; height: auto; padding-block: 0.375rem; white-space: normal }
   .offer small { white-space: nowrap }

@@ -2,6 +2,7 @@ import site
 import widgets/toasts
 import ./bench { Bench }
 import ./editor { Editor }
+import ./facts { Facts }
 import ./selection
 import ./steps { Steps }
 import ./top_bar { TopBar }
@@ -16,6 +17,7 @@ view Page() {
       <Editor/>
       <Stage/>
       <Bench/>
+      <Facts/>
       <Steps/>
     </main>
     <toasts.ToastList/>

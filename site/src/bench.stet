@@ -43,7 +43,7 @@ view Choices(word: [Symbol], selected: [Int]) {
   live advice = if @offered.moves.is_empty() {
     say(:no_rewrites)
   } else {
-    say(if @offered.reaches_out { :reaches_out } else { :choose_rewrite })
+    say(if @offered.reaches_out { :reaches_out } else { :choose_rewrite(@offered.moves.size) })
   }
 
   <div class="advice">

@@ -7,7 +7,7 @@ import ./spelling { loop_name, signed }
 import ./words { say }
 
 pub view Facts() {
-  <aside class="facts">
+  <aside class="facts panel">
     if notebook.word is none {
       <p class="hint">{say(:no_facts)}</p>
     } else if joining.is_joined {
@@ -21,12 +21,12 @@ pub view Facts() {
 view OpenBraid() {
   live weave = notebook.weave
 
-  <h3>{say(:open_braid)}</h3>
+  <h2>{say(:open_braid)}</h2>
   <dl class="figures">
     <div><dt>{say(:crossings)}</dt><dd>{@weave.crossings.size}</dd></div>
     <div><dt>{say(:writhe)}</dt><dd>{signed(@weave.writhe())}</dd></div>
   </dl>
-  <h4>{say(:arrivals)}</h4>
+  <h3>{say(:arrivals)}</h3>
   <ul class="arrivals">
     for strand in 0..@weave.strands {
       row = @weave.arrivals.find(strand) else continue
@@ -39,7 +39,7 @@ view OpenBraid() {
 view Loops() {
   live loops = joining.closure.loops
 
-  <h3>{say(:loops(@loops.size))}</h3>
+  <h2>{say(:loops(@loops.size))}</h2>
   <ul class="loops">
     for number, strands in @loops key number {
       list = strands.sorted().map(strand => "{strand + 1}").join(", ")
@@ -62,9 +62,10 @@ view LinkingNumbers() {
       if field == "pair" { <PairButton pair={pair}/> } else { {signed(pair.number)} }
     }
   </data_table.Table>
-  <div role="status">
+  <div class="working" role="status">
     if joining.spotlight is some(pair) {
-      <p class="sum">{say(:pair_sum(pair.positive, pair.negative, signed(pair.number)))}</p>
+      <p>{say(:pair_crossings(pair.positive, pair.negative))}</p>
+      <p class="sum">"({pair.positive} − {pair.negative}) ÷ 2 = {signed(pair.number)}"</p>
       if pair.number == 0 { <p class="hint">{say(:zero_hint)}</p> }
     } else {
       <p class="hint">{say(:pair_hint)}</p>

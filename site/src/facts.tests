@@ -47,19 +47,22 @@ test "a change of mind in the middle of joining leaves the braid straight" {
 
 test "each pair of loops has its linking number" {
   tab = open_joined("s1^2 s2^-6")
-  expect tab.texts(css(".facts h3")) == ["3 loops: a link"]
+  expect tab.texts(css(".facts h2")) == ["3 loops: a link"]
   expect tab.texts(css(".linkings td")) == ["A B", "+1", "A C", "0", "B C", "−3"]
+  tab.click("Show where B and C cross")
+  expect tab.texts(css(".working p"))
+    == ["Their crossings: 0 right-handed and 6 left-handed.", "(0 − 6) ÷ 2 = −3"]
 }
 
 test "choosing a pair marks just the crossings between its loops" {
   tab = open_joined("s1 s2' s1 s2' s1 s3^2")
   tab.click("Show where A and B cross")
   expect tab.texts(css(".sign")) == ["+", "−", "−", "+"]
-  expect tab.texts(css(".sum")) == ["(2 right-handed − 2 left-handed) ÷ 2 = 0"]
+  expect tab.texts(css(".sum")) == ["(2 − 2) ÷ 2 = 0"]
   expect tab.count(css(".rope.faded")) == 1
 
   tab.type("Braid words", "s1^3")
-  expect tab.texts(css(".facts h3")) == ["One loop: a knot"]
+  expect tab.texts(css(".facts h2")) == ["One loop: a knot"]
   expect tab.count(css(".sign")) == 0 and tab.count(css(".rope.faded")) == 0
 }
 

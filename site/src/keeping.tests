@@ -33,7 +33,7 @@ test "a link opens the same work for someone else, once, and they can get their 
   friend.type("Braid words", "s5")
   friend.visit(link_from(sender))
   expect friend.value("Braid words") == "σ₁² # 100% \"đúng\" & +"
-  expect friend.texts(css(".facts h3")) == ["3 loops: a link"]
+  expect friend.texts(css(".facts h2")) == ["3 loops: a link"]
   friend.click("Undo")
   friend.reload()
   expect friend.value("Braid words") == "s5"

@@ -15,7 +15,11 @@ const least_frame = Point { x: 380.0, y: 260.0 }
 pub view Picture() {
   live weave = notebook.weave
   live diagram = Diagram(@weave, joining.bend)
-  live labels = List.filled_by(@weave.word.size, at => @diagram.band.place(F64(at) + 0.5, -0.55))
+
+  // Around the ring, a label may be beside a strand, where it needs more room than above one.
+  live label_row = -0.55 - 0.2 * joining.bend
+  live labels =
+    List.filled_by(@weave.word.size, at => @diagram.band.place(F64(at) + 0.5, @label_row))
   live description = if joining.is_joined {
     say(:ring_picture(joining.closure.loops.size, @weave.word.size))
   } else {

@@ -2,7 +2,6 @@
 import icons { Icon }
 import extra/zoomable { Zoomable }
 import ./braid { max_strands }
-import ./facts { Facts }
 import ./joining
 import ./notebook
 import ./picture { Picture }
@@ -30,7 +29,6 @@ pub view Stage() {
         if notebook.word is none { <p class="caution">{say(:drawn_up_to_mistake)}</p> }
       }
     </div>
-    <Facts/>
   </section>
 }
 

@@ -4,127 +4,127 @@ import ./braid { max_crossings, max_strands }
 import ./moves { Kind }
 import ./notation { Problem }
 
-pub table Say                                 | text: Literal? {
-  title                                       | `Braid Word Viewer`
-  editor                                      | `Braid words`
-  editor_hint                                 | `One word to a line. s1 takes the top strand over the second, and s1^-1 takes it under.`
-  line(number: Int)                           | `Line {number}`
-  drawing                                     | `Drawing`
-  braid_picture(strands: Int, crossings: Int) | `A braid of {strands, plural, one {# strand} other {# strands}} with {crossings, plural, one {# crossing} other {# crossings}}`
-  strands(count: Int)                         | `{count, plural, one {# strand} other {# strands}}`
-  add_strand                                  | `Add a strand`
-  remove_strand                               | `Remove a strand`
-  nothing_typed                               | `Type a word, such as s1 s2 s1, to see its braid.`
-  drawn_up_to_mistake                         | `This line has a mistake, so only the part before it is drawn.`
+pub table Say                                  | text: Literal? {
+  title                                        | `Braid Word Viewer`
+  editor                                       | `Braid words`
+  editor_hint                                  | `One word to a line. s1 takes the top strand over the second, and s1^-1 takes it under.`
+  line(number: Int)                            | `Line {number}`
+  drawing                                      | `Drawing`
+  braid_picture(strands: Int, crossings: Int)  | `A braid of {strands, plural, one {# strand} other {# strands}} with {crossings, plural, one {# crossing} other {# crossings}}`
+  strands(count: Int)                          | `{count, plural, one {# strand} other {# strands}}`
+  add_strand                                   | `Add a strand`
+  remove_strand                                | `Remove a strand`
+  nothing_typed                                | `Type a word, such as s1 s2 s1, to see its braid.`
+  drawn_up_to_mistake                          | `This line has a mistake, so only the part before it is drawn.`
 
   // The closure.
-  join                                        | `Join the ends`
-  open_up                                     | `Open the ends`
-  ring_picture(loops: Int, crossings: Int)    | `A closed braid of {loops, plural, one {# loop} other {# loops}} with {crossings, plural, one {# crossing} other {# crossings}}`
-  open_braid                                  | `The open braid`
-  crossings                                   | `Crossings`
-  writhe                                      | `Sum of signs`
-  arrivals                                    | `Where each strand ends`
-  join_hint                                   | `Join the ends to close this braid into a knot or a link.`
-  no_facts                                    | `There's nothing to count until this line can be read.`
-  loops(count: Int)                           | `{count, plural, one {One loop: a knot} other {# loops: a link}}`
-  loop_strands(count: Int, list: Text)        | `{count, plural, one {strand {list}} other {strands {list}}}`
-  knot_hint                                   | `A linking number needs two loops, so a knot has none.`
-  linking_numbers                             | `Linking numbers`
-  pair                                        | `Loops`
-  linking_number                              | `Linking`
-  show_pair(first: Text, second: Text)        | `Show where {first} and {second} cross`
-  pair_hint                                   | `Choose a pair to see the crossings that are counted.`
-  pair_sum(positive: Int, negative: Int, number: Text) | `({positive} right-handed − {negative} left-handed) ÷ 2 = {number}`
-  zero_hint                                   | `A linking number of 0 doesn't prove that two loops come apart.`
+  join                                         | `Join the ends`
+  open_up                                      | `Open the ends`
+  ring_picture(loops: Int, crossings: Int)     | `A closed braid of {loops, plural, one {# loop} other {# loops}} with {crossings, plural, one {# crossing} other {# crossings}}`
+  open_braid                                   | `The open braid`
+  crossings                                    | `Crossings`
+  writhe                                       | `Sum of signs`
+  arrivals                                     | `Where each strand ends`
+  join_hint                                    | `Join the ends to close this braid into a knot or a link.`
+  no_facts                                     | `There's nothing to count until this line can be read.`
+  loops(count: Int)                            | `{count, plural, one {One loop: a knot} other {# loops: a link}}`
+  loop_strands(count: Int, list: Text)         | `{count, plural, one {strand {list}} other {strands {list}}}`
+  knot_hint                                    | `A linking number needs two loops, so a knot has none.`
+  linking_numbers                              | `Linking numbers`
+  pair                                         | `Loops`
+  linking_number                               | `Linking`
+  show_pair(first: Text, second: Text)         | `Show where {first} and {second} cross`
+  pair_hint                                    | `Choose a pair to see the crossings that are counted.`
+  pair_crossings(positive: Int, negative: Int) | `Their crossings: {positive} right-handed and {negative} left-handed.`
+  zero_hint                                    | `A linking number of 0 doesn't prove that two loops come apart.`
 
   // The derivation.
-  derivation                                  | `Derivation`
-  cancel                                      | `Cancel inverses`
-  insert                                      | `Insert inverses`
-  commute                                     | `Swap far crossings`
-  slide                                       | `Braid relation`
-  restated                                    | `The same symbols, so no move is made`
-  rejected                                    | `Not one move`
-  rejected_hint                               | `The two lines may still be the same braid.`
-  unchecked                                   | `Not checked until both lines can be read`
-  no_steps                                    | `Add another line, and the step between them will be checked.`
+  derivation                                   | `Derivation`
+  cancel                                       | `Cancel inverses`
+  insert                                       | `Insert inverses`
+  commute                                      | `Swap far crossings`
+  slide                                        | `Braid relation`
+  restated                                     | `The same symbols, so no move is made`
+  rejected                                     | `Not one move`
+  rejected_hint                                | `The two lines may still be the same braid.`
+  unchecked                                    | `Not checked until both lines can be read`
+  no_steps                                     | `Write one word below another, and the step between them will be checked.`
   shown_equal(first: Int, last: Int, moves: Int) | `Lines {first} and {last} are the same braid, {moves, plural, =0 {with no moves} one {by # move} other {by # moves}}.`
-  gap(from: Int, to: Int)                     | `There's a gap from line {from} to line {to}, so this shows nothing yet, either way.`
+  gap(from: Int, to: Int)                      | `There's a gap from line {from} to line {to}, so this shows nothing yet, either way.`
 
   // Mistakes in a word.
-  unexpected(text: Text)                      | `“{text}” doesn't belong here. Symbols look like s1, s2^-1 or (s1 s2)^3.`
-  missing_index                               | `A symbol needs a number, as in s1.`
-  bad_index(most: Int)                        | `Symbols go from s1 to s{most}.`
-  missing_power                               | `A power is a whole number, as in s1^3 or s1^-1.`
-  unclosed_group                              | `This bracket is never closed.`
-  second_equals                               | `Start a new line for the word after “=”.`
-  too_long(most: Int)                         | `A word can have up to {most} crossings.`
-  too_deep                                    | `There are too many brackets inside one another.`
+  unexpected(text: Text)                       | `“{text}” doesn't belong here. Symbols look like s1, s2^-1 or (s1 s2)^3.`
+  missing_index                                | `A symbol needs a number, as in s1.`
+  bad_index(most: Int)                         | `Symbols go from s1 to s{most}.`
+  missing_power                                | `A power is a whole number, as in s1^3 or s1^-1.`
+  unclosed_group                               | `This bracket is never closed.`
+  second_equals                                | `Start a new line for the word after “=”.`
+  too_long(most: Int)                          | `A word can have up to {most} crossings.`
+  too_deep                                     | `There are too many brackets inside one another.`
 
   // Selecting and rewriting.
-  rewrite                                     | `Rewrite`
-  symbols                                     | `Symbols`
-  symbol_at(symbol: Text, position: Int)      | `{symbol} at {position}`
-  select_hint                                 | `Select a few symbols here, in the text or in the drawing, to see their rewrites.`
-  clear_selection                             | `Clear the selection`
+  rewrite                                      | `Rewrite`
+  symbols                                      | `Symbols`
+  symbol_at(symbol: Text, position: Int)       | `{symbol} at {position}`
+  select_hint                                  | `Select a few symbols here, in the text or in the drawing, to see their rewrites.`
+  clear_selection                              | `Clear the selection`
 
-  reaches_out                                 | `These symbols have no rewrite by themselves, but they do with their neighbors.`
-  no_rewrites                                 | `No relation rewrites these symbols, but you can always insert a pair of inverses.`
-  choose_rewrite                              | `Choose a rewrite, and it becomes the next line.`
-  empty_word                                  | `This is the identity, e. The only move is to insert a pair of inverses.`
-  span(first: Int, last: Int)                 | `symbols {first}–{last}`
-  insert_before                               | `Insert before`
-  insert_after                                | `Insert after`
-  undo                                        | `Undo`
-  redo                                        | `Redo`
+  reaches_out                                  | `The selection has no rewrite by itself, but it does with its neighbors.`
+  no_rewrites                                  | `No relation rewrites these symbols, but you can always insert a pair of inverses.`
+  choose_rewrite(count: Int)                   | `{count, plural, one {There is # rewrite. Choose it} other {There are # rewrites. Choose one}} to write the next line.`
+  empty_word                                   | `This is the identity, e. The only move is to insert a pair of inverses.`
+  span(first: Int, last: Int)                  | `symbols {first}–{last}`
+  insert_before                                | `Insert before`
+  insert_after                                 | `Insert after`
+  undo                                         | `Undo`
+  redo                                         | `Redo`
 
   // Looking for missing moves.
-  search                                      | `Look for the missing moves`
-  search_failed                               | `A short search found no way across. That doesn't show that there is none.`
+  search                                       | `Look for the missing moves`
+  search_failed                                | `A short search found no way across. That doesn't show that there is none.`
 
   // The examples.
-  examples                                    | `Examples`
-  knots_and_links                             | `Knots and links`
-  derivations                                 | `Derivations and puzzles`
-  trefoil                                     | `Trefoil knot`
-  figure_eight                                | `Figure-eight knot`
-  hopf                                        | `Hopf link`
-  solomon                                     | `Solomon's link`
-  whitehead                                   | `Whitehead link`
-  borromean                                   | `Borromean rings`
-  turks_head                                  | `Turk's head knot`
-  torus                                       | `Torus link T(4, 6)`
-  full_twist                                  | `A full twist is two half twists`
-  conjugates                                  | `Neighbors are conjugate`
-  untangle                                    | `Puzzle: untangle it in 4 moves`
-  pass_through                                | `Puzzle: pass a twist in 4 moves`
-  previous_line                               | `Previous line`
-  next_line                                   | `Next line`
+  examples                                     | `Examples`
+  knots_and_links                              | `Knots and links`
+  derivations                                  | `Derivations and puzzles`
+  trefoil                                      | `Trefoil knot`
+  figure_eight                                 | `Figure-eight knot`
+  hopf                                         | `Hopf link`
+  solomon                                      | `Solomon's link`
+  whitehead                                    | `Whitehead link`
+  borromean                                    | `Borromean rings`
+  turks_head                                   | `Turk's head knot`
+  torus                                        | `Torus link T(4, 6)`
+  full_twist                                   | `A full twist is two half twists`
+  conjugates                                   | `Neighbors are conjugate`
+  untangle                                     | `Puzzle: untangle it in 4 moves`
+  pass_through                                 | `Puzzle: pass a twist in 4 moves`
+  previous_line                                | `Previous line`
+  next_line                                    | `Next line`
 
   // Sharing.
-  share                                       | `Copy link`
-  copied                                      | `The link to this derivation is copied.`
-  not_copied                                  | `This browser wouldn't copy the link.`
-  opened_link                                 | `Opened the link's derivation. Undo brings back your own.`
-  broken_link                                 | `That link is incomplete, so nothing was opened.`
+  share                                        | `Copy link`
+  copied                                       | `The link to this derivation is copied.`
+  not_copied                                   | `This browser wouldn't copy the link.`
+  opened_link                                  | `Opened the link's derivation. Undo brings back your own.`
+  broken_link                                  | `That link is incomplete, so nothing was opened.`
 
   // The help sheet.
-  help                                        | `Help`
-  close                                       | `Close`
-  help_writing                                | `Writing a word`
-  help_generator                              | `The strand in row 1 passes over the one in row 2. Rows count from the top, and words read from the left.`
-  help_inverse                                | `The inverse, in which it passes under.`
-  help_power                                  | `Powers and groups, which are expanded into single crossings.`
-  help_identity                               | `The identity, which has no crossings.`
-  help_comment                                | `A comment. A line may also start with “=”.`
-  help_moves                                  | `The permitted moves`
-  help_steps                                  | `A step is accepted if it makes just one of these moves, in one place and in either direction. A step that isn't accepted may only need more lines.`
-  help_cancel                                 | `A symbol and its inverse, in either order, can be cancelled or inserted.`
-  help_commute                                | `Symbols whose numbers differ by 2 or more can be swapped, whatever their signs.`
-  help_slide                                  | `The numbers are neighbors. With inverses, σᵢᵃ σⱼᵇ σᵢᶜ = σⱼᶜ σᵢᵇ σⱼᵃ holds for signs a, b and c unless they alternate.`
-  help_closure                                | `Closing a braid`
-  help_linking                                | `Each row's end is joined to its own start. The linking number of two loops is half the sum of the signs where they cross each other. A generator is right-handed and counts +1, and an inverse counts −1.`
+  help                                         | `Help`
+  close                                        | `Close`
+  help_writing                                 | `Writing a word`
+  help_generator                               | `The strand in row 1 passes over the one in row 2. Rows count from the top, and words read from the left.`
+  help_inverse                                 | `The inverse, in which it passes under.`
+  help_power                                   | `Powers and groups, which are expanded into single crossings.`
+  help_identity                                | `The identity, which has no crossings.`
+  help_comment                                 | `A comment. A line may also start with “=”.`
+  help_moves                                   | `The permitted moves`
+  help_steps                                   | `A step is accepted if it makes just one of these moves, in one place and in either direction. A step that isn't accepted may only need more lines.`
+  help_cancel                                  | `A symbol and its inverse, in either order, can be cancelled or inserted.`
+  help_commute                                 | `Symbols whose numbers differ by 2 or more can be swapped, whatever their signs.`
+  help_slide                                   | `The numbers are neighbors. With inverses, σᵢᵃ σⱼᵇ σᵢᶜ = σⱼᶜ σᵢᵇ σⱼᵃ holds for signs a, b and c unless they alternate.`
+  help_closure                                 | `Closing a braid`
+  help_linking                                 | `Each row's end is joined to its own start. The linking number of two loops is half the sum of the signs where they cross each other. A generator is right-handed and counts +1, and an inverse counts −1.`
 }
 
 pub Say is translated
