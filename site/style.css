@@ -4,7 +4,7 @@
 
 :root {
   --radius: 10px;
-  --font-heading: "Iowan Old Style", Charter, Cambria, Georgia, "Liberation Serif", serif;
+  --font-heading: Cambria, "Noto Serif", "Times New Roman", serif;
   --font-math: "STIX Two Text", Cambria, "Times New Roman", "DejaVu Serif", serif;
   --desk: light-dark(#f3eee4, #151413);
   --paper: light-dark(#fffdf8, #201e1c);
@@ -108,7 +108,8 @@ main {
 
 .step { display: flex; gap: 0.625rem; padding: 0.25rem 0.5rem; color: var(--muted-foreground); font-size: 0.8125rem }
 .step > svg { flex: none; width: 1.25rem; height: 1rem; margin-top: 0.125rem }
-.step .math { margin-left: 0.25rem; color: var(--muted-foreground); font-size: 1.0625rem }
+.step strong { margin-right: 0.25rem }
+.step .math { display: inline-block; color: var(--muted-foreground); font-size: 1.0625rem }
 .step small { display: block; color: var(--muted-foreground); font-size: inherit }
 .step .link { font-size: inherit }
 .accepted { color: var(--good) }

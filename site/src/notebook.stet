@@ -118,7 +118,7 @@ pub view Field(on.select: Span) {
       value={edit @draft.text}
       marks={@marks}
       on.input={follow_caret()}
-      on.click={follow_caret()}
+      on.pointerup={follow_caret()}
       on.blur={settle()}
     />
   </div>

@@ -58,6 +58,7 @@ pub view Picture() {
     for at, place in @diagram.crossings key at {
       <circle
         class="target"
+        role="presentation"
         cx={place.x}
         cy={place.y}
         r="26"

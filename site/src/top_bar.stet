@@ -1,5 +1,6 @@
 // The page's title, and the buttons that aren't about any one line.
 import icons { Icon }
+import locale
 import widgets/menus
 import ./examples { Example }
 import ./help { Help }
@@ -30,8 +31,18 @@ pub view TopBar() {
     <button class="ghost" on.click={@is_helping = true}>
       <Icon name={icons.book_open}/>{say(:help)}
     </button>
+    <LanguageLink/>
   </header>
   if @is_helping { <Help on.close={@is_helping = false}/> }
+}
+
+// A plain file host goes by the file's name, and `stet run` by the query, so the links have both.
+view LanguageLink() {
+  if locale.language() == "vi" {
+    <a class="button ghost" href="index.html?lang=en" lang="en">"English"</a>
+  } else {
+    <a class="button ghost" href="index.vi.html?lang=vi" lang="vi">"Tiếng Việt"</a>
+  }
 }
 
 view ExampleGroup(title: Str, examples: [Example]) {

@@ -57,3 +57,11 @@ test "the help sheet shows each move, and every spelling in it can be read" {
   tab.type("Braid words", spellings.join("\n"))
   expect tab.count(css(".line .math")) == 9 and tab.count(css(".line .mistake")) == 0
 }
+
+test "the page can be read in Vietnamese, and the work comes along" {
+  tab = open_with("s1 s3\ns3 s1")
+  tab.click("Tiếng Việt")
+  expect tab.texts(css(".conclusion")) == ["Dòng 1 và dòng 2 là cùng một bện, qua 1 phép biến đổi."]
+  tab.click("English")
+  expect tab.value("Braid words") == "s1 s3\ns3 s1"
+}

@@ -70,7 +70,7 @@ pub table Say                                  | text: Literal? {
   clear_selection                              | `Clear the selection`
 
   reaches_out                                  | `The selection has no rewrite by itself, but it does with its neighbors.`
-  no_rewrites                                  | `No relation rewrites these symbols, but you can always insert a pair of inverses.`
+  no_rewrites                                  | `No relation rewrites these symbols. Inserting a pair of inverses may help.`
   choose_rewrite(count: Int)                   | `{count, plural, one {There is # rewrite. Choose it} other {There are # rewrites. Choose one}} to write the next line.`
   empty_word                                   | `This is the identity, e. The only move is to insert a pair of inverses.`
   span(first: Int, last: Int)                  | `symbols {first}–{last}`
