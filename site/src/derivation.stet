@@ -4,6 +4,9 @@ import ./moves { Move, find_move, is_move_at, is_one_move }
 import ./notation { Mistake, Span, Written }
 import ./spelling { typed }
 
+// Text that's pasted from a document often has these.
+const no_break_space = "\u{a0}"
+
 pub type Reading = word(List<Written>) | mistake(Mistake)
 
 // `number` counts every line of the text from 1, and `span` is where this one is in that text.
@@ -86,7 +89,7 @@ fn read_lines(text: Str) -> List<Line> {
     span = Span { start, end: start + whole.size }
     start = span.end + 1
     (source, comment) = whole.cut('#')
-    if source.trim() is "" | "=" { continue }
+    if source.replace(no_break_space, " ").trim() is "" | "=" { continue }
 
     reading: Reading = :word(notation.parse(source)) catch mistake { :mistake(mistake) }
     lines.push(Line { number: index + 1, span, comment: (comment else "").trim(), reading })

@@ -46,3 +46,7 @@ test "a piece of text selects every symbol that it stands for" {
   expect line.symbols_in(Span { start: 4, end: 8 }) == [0, 1, 3]
   expect line.symbols_in(Span { start: 8, end: 8 }) == []
 }
+
+test "a line that only looks blank isn't taken for the identity" {
+  expect Derivation("s1 s1'\n\u{a0}\n=\u{a0}").lines.size == 1
+}
