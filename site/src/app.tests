@@ -63,3 +63,19 @@ test "the page fits a phone, and a finger can make a move" {
   tab.tap(css(".offer"))
   expect tab.texts(css(".conclusion")) == ["Lines 1 and 2 are the same braid, by 1 move."]
 }
+
+test "the longest word on the most strands has all of its crossings" {
+  set_time_limit(120s)
+  tab = open_with("(s1 s3' s5 s7 s9 s11 s2 s4 s6' s8)^30")
+  paths = List.filled_by(12, it => tab.attribute(css(".rope:nth-of-type({13 + it})"), "d") else "")
+  expect paths.sum(path => path.count("M") - 1) == 300 and tab.count(css(".symbol")) == 300
+}
+
+test "a phone's keyboard leaves what's typed alone" {
+  expect open_tab("/").attribute("Braid words", "autocapitalize") is some("off" | "none")
+}
+
+test "clicking and typing at random never breaks the page" {
+  set_time_limit(180s)
+  open_tab("/").run_random_steps(80)
+}
