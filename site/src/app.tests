@@ -1,5 +1,5 @@
 import test_tabs { css, open_tab }
-import ./reading { crossings_drawn, open_with }
+import ./reading { crossings_drawn, crossings_seen, number_in, open_with }
 
 with test_tabs
 
@@ -13,6 +13,13 @@ test "each expanded symbol is drawn as one crossing, with the right strand on to
   expect crossings_drawn(tab)
     == ["1 over 2 +", "3 over 1 -", "2 over 3 +", "1 over 2 -", "2 over 4 +"]
   expect tab.texts(css(".symbol-label")) == ["σ₁", "σ₂⁻¹", "σ₁", "σ₂⁻¹", "σ₃"]
+}
+
+test "each label is above its own crossing" {
+  tab = open_with("s1 s3 s1'")
+  for nth, seen in crossings_seen(tab).sorted_by(it => it.at.x.ordered_bits()) {
+    expect number_in(tab, ".symbol-label:nth-of-type({nth + 1})", "x").is_near(seen.at.x, 10.0)
+  }
 }
 
 test "the drawing follows the caret from line to line" {

@@ -1,5 +1,5 @@
 import test_tabs { BrowserTab, css, role }
-import ./reading { open_with }
+import ./reading { crossings_drawn, open_with }
 
 with test_tabs
 
@@ -25,6 +25,14 @@ test "an offer's picture has the colors of the strands that it moves" {
   tab = open_with("s2 s1 s1'")
   select(tab, 2, 3)
   expect [0, 1, 2].map(ink => tab.count(css(".thumbnail .rope.ink-{ink}"))) == [2, 0, 2]
+}
+
+test "an offer's picture shows the crossings before and after" {
+  tab = open_with("s2 s3 s2'")
+  select(tab, 1, 3)
+  expect crossings_drawn(tab, svg: ".side:first-child")
+    == ["1 over 2 +", "1 over 3 +", "3 over 2 -"]
+  expect crossings_drawn(tab, svg: ".side:last-child") == ["3 over 2 -", "1 over 3 +", "1 over 2 +"]
 }
 
 test "a selection with no rewrite says so" {

@@ -42,3 +42,16 @@ test "the ring joins each strand's end to the start of the row that it arrives i
     expect end.minus(strands[row][0][0]).length() < 0.01
   }
 }
+
+test "the arrows point to the right, and clockwise around the ring" {
+  weave = Weave(word("(s1 s2')^3"), 3)
+  expect Diagram(weave, 0.0).arrows.all(head => head[1].x > (head[0].x + head[2].x) / 2.0)
+
+  ring = Diagram(weave, 1.0)
+  center = Point { x: 0.0, y: (ring.band.place(0.0, 0.0).y + ring.band.place(3.0, 0.0).y) / 2.0 }
+  expect ring.arrows.size == 15
+  for head in ring.arrows {
+    tail = Point { x: (head[0].x + head[2].x) / 2.0, y: (head[0].y + head[2].y) / 2.0 }
+    expect tail.minus(center).cross(head[1].minus(tail)) > 0.0
+  }
+}

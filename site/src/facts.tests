@@ -1,5 +1,6 @@
 import test_tabs { BrowserTab, css, wait }
-import ./reading { crossings_seen, open_with }
+import ./band { Point }
+import ./reading { crossings_seen, number_in, open_with }
 
 with test_tabs
 
@@ -60,6 +61,16 @@ test "choosing a pair marks just the crossings between its loops" {
   expect tab.texts(css(".sign")) == ["+", "−", "−", "+"]
   expect tab.texts(css(".sum")) == ["(2 − 2) ÷ 2 = 0"]
   expect tab.count(css(".rope.faded")) == 1
+
+  // Loop A is strand 1, which is counted here as 0, and it meets both of loop B's strands.
+  crossings = crossings_seen(tab)
+  circled = [1, 2, 3, 4].map(nth => {
+    ring = ".sign:nth-of-type({nth}) .ring"
+    center = Point { x: number_in(tab, ring, "cx"), y: number_in(tab, ring, "cy") }
+    crossings.first_where(it => it.at.minus(center).length() < 8.0).map(it => (it.over, it.under))
+  })
+
+  expect circled == [some((0, 1)), some((2, 0)), some((0, 1)), some((2, 0))]
 
   tab.type("Braid words", "s1^3")
   expect tab.texts(css(".facts h2")) == ["One loop: a knot"]

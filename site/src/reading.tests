@@ -9,19 +9,23 @@ pub fn open_with(text: Str) -> BrowserTab {
   tab
 }
 
-// The crossings in the SVG's own paths.
-pub fn crossings_seen(tab: BrowserTab) -> List<Seen> {
-  count = tab.count(css(".picture .rope"))
+// The crossings in the paths of an <svg>, which has an edge for each strand and then a fill.
+pub fn crossings_seen(tab: BrowserTab, svg: Str = ".picture") -> List<Seen> {
+  count = tab.count(css("{svg} .rope"))
   strands = List.filled_by(count, strand => {
-    arcs_of(tab.attribute(css(".picture .rope:nth-of-type({count + strand + 1})"), "d") else "")
+    arcs_of(tab.attribute(css("{svg} .rope:nth-of-type({count + strand + 1})"), "d") else "")
   })
 
   read_crossings(strands)
 }
 
+pub fn number_in(tab: BrowserTab, selector: Str, attribute: Str) -> F64 {
+  tab.attribute(css(selector), attribute)?.to_float() else panic("{selector} has no {attribute}")
+}
+
 // The same from left to right, in words.
-pub fn crossings_drawn(tab: BrowserTab) -> List<Text> {
-  crossings_seen(tab).sorted_by(it => it.at.x.ordered_bits()).map(it => {
+pub fn crossings_drawn(tab: BrowserTab, svg: Str = ".picture") -> List<Text> {
+  crossings_seen(tab, svg: svg).sorted_by(it => it.at.x.ordered_bits()).map(it => {
     "{it.over + 1} over {it.under + 1} {if it.sign > 0 { "+" } else { "-" }}"
   })
 }

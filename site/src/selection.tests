@@ -1,5 +1,5 @@
 import test_tabs { BrowserTab, css, wait }
-import ./reading { crossings_seen, open_with }
+import ./reading { crossings_seen, number_in, open_with }
 
 with test_tabs
 
@@ -11,9 +11,9 @@ fn lit(tab: BrowserTab) -> List<Int> {
     .filter(at => tab.attribute(css("#symbol-{at}"), "aria-pressed") == "true")
   expect tab.count(css(".glow")) == pressed.size
   for nth, at in pressed {
-    glow = css(".picture > .glow:nth-of-type({nth + 1})")
-    expect (tab.attribute(glow, "cx")?.to_float() else F64.nan()).is_near(crossings[at].x, 3.0)
-    expect (tab.attribute(glow, "cy")?.to_float() else F64.nan()).is_near(crossings[at].y, 3.0)
+    glow = ".picture > .glow:nth-of-type({nth + 1})"
+    expect number_in(tab, glow, "cx").is_near(crossings[at].x, 3.0)
+    expect number_in(tab, glow, "cy").is_near(crossings[at].y, 3.0)
   }
 
   pressed.map(at => at + 1)

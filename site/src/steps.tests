@@ -34,6 +34,7 @@ test "writing the same symbols another way isn't counted as a move" {
 test "a mistake is explained, and the steps on either side wait for it" {
   tab = open_with("s1\ns12\ns1")
   expect tab.texts(css(".line .mistake")) == ["Symbols go from s1 to s11."]
+  expect tab.texts(css(".editor [class*=mark]")) == ["s12"]
   expect tab.count(css(".step"), showing: "Not checked") == 2
   expect tab.count(css(".conclusion.shown")) == 0
 }
