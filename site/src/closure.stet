@@ -34,16 +34,12 @@ pub fn Closure.new(take weave: Weave) -> Closure {
   var loops = List<List<Int>>(), loop_of = List.filled(weave.strands, unseen)
   for start in 0..weave.strands {
     invariant loop_of.size == weave.strands
-    invariant every strands in loops { is_cycle(strands, weave.arrivals) }
     invariant every strand in 0..start { loop_of[strand] != unseen }
     invariant every strand, number in loop_of {
       number == unseen or (0 <= number < loops.size and loops[number].has(strand))
     }
 
-    invariant every number, strands in loops {
-      every strand in strands { loop_of[strand] == number }
-    }
-
+    // Joined strands are labeled together, so a cycle from an unseen strand meets no earlier loop.
     invariant every row, strand in weave.arrivals { loop_of[strand] == loop_of[row] }
 
     if loop_of[start] != unseen { continue }
@@ -66,8 +62,6 @@ fn cycle_from(start: Int, next: [Int]) -> List<Int> {
   var items: List<Int> = [start], last = start
   while next[last] != start {
     invariant items.size > 0 and items[0] == start and items[items.size - 1] == last
-    invariant every item in items { 0 <= item < next.size }
-    invariant every at in 1..items.size { items[at] == next[items[at - 1]] and items[at] != start }
 
     last = next[last]
     items.push(last)

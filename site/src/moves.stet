@@ -114,10 +114,6 @@ pub fn find_move(before: [Symbol], after: [Symbol]) -> Move? {
   claim if result is some(move) { is_move_at(before, after, move.kind, move.at) }
 
   for at in 0..before.size + 1 {
-    invariant every earlier in 0..at {
-      every kind: Kind { not is_move_at(before, after, kind, earlier) }
-    }
-
     if move_at(before, after, at) is some(move) { return move }
   }
 

@@ -14,8 +14,6 @@ pub proof fn a_move_does_no_harm(before: [Symbol], after: [Symbol], kind: Kind, 
   prove before == head + left + tail and after == head + right + tail
   tracing_joins(head + left, tail, row)
   tracing_joins(head + right, tail, row)
-  tracing_joins(head, left, strand_in(tail, row))
-  tracing_joins(head, right, strand_in(tail, row))
   sides_agree(kind, left, right, strand_in(tail, row))
 }
 

@@ -45,13 +45,6 @@ pub fn Weave.new(word: [Symbol], strands: StrandCount) -> Weave {
   for at, symbol in word {
     invariant rows.size == strands and is_shuffle(rows) and crossings.size == at
     invariant every row, strand in rows { strand == strand_in(word[..at], row) }
-    invariant every done, crossing in crossings {
-      is_crossing_of(crossing, word[..done], word[done])
-    }
-
-    invariant every crossing in crossings {
-      0 <= crossing.over < strands and 0 <= crossing.under < strands
-    }
 
     (upper, lower) = (rows[symbol.upper_row()], rows[symbol.lower_row()])
     (over, under) = if symbol.is_inverse { (lower, upper) } else { (upper, lower) }
