@@ -38,15 +38,13 @@ pub data Offers { moves: List<Move>, reaches_out: Bool }
 pub fn offers(word: [Symbol], selected: [Int]) -> Offers {
   claim every move in result.moves { is_legal(move, word) }
   claim every move: Move {
-    if move.kind != :insert
-        and is_legal(move, word)
-        and selected_in(move, selected) == move.kind.removed {
+    if move.kind != :insert and is_legal(move, word) and is_inside(move, selected) {
       result.moves.has(move)
     }
   }
 
-  touching = rewrites(word).filter(move => selected_in(move, selected) > 0)
-  within = touching.filter(move => selected_in(move, selected) == move.kind.removed)
+  touching = rewrites(word).filter(move => selected.any(at => move.at <= at < move.end()))
+  within = touching.filter(move => is_covered(move, selected))
   if within.is_empty() {
     Offers { moves: touching, reaches_out: true }
   } else {
@@ -54,8 +52,18 @@ pub fn offers(word: [Symbol], selected: [Int]) -> Offers {
   }
 }
 
-fn selected_in(move: Move, selected: [Int]) -> Int {
-  selected.count(at => move.at <= at < move.end())
+fn is_covered(move: Move, selected: [Int]) -> Bool {
+  claim result == is_inside(move, selected)
+
+  for at in move.at..move.end() {
+    if not selected.has(at) { return false }
+  }
+
+  true
+}
+
+pub spec fn is_inside(move: Move, selected: [Int]) -> Bool {
+  every at in move.at..move.at + move.kind.removed { selected.has(at) }
 }
 
 // Each pair of inverses that could go just before position `at`.
