@@ -48,14 +48,37 @@ pub fn readable_start(line: Str) -> List<Symbol> {
   written.map(it => it.symbol)
 }
 
+// What a power means: w⁰ is empty, wⁿ = wⁿ⁻¹ w, and w⁻ⁿ = (w⁻¹)ⁿ.
+pub spec fn raised(word: [Symbol], exponent: Int) -> [Symbol] {
+  decreases exponent.abs()
+
+  if exponent == 0 { return [] }
+  if exponent > 0 { return raised(word, exponent - 1) + word }
+  raised(word, exponent + 1) + undoing(word)
+}
+
+// The inverse of a word undoes its last symbol first.
+pub spec fn undoing(word: [Symbol]) -> [Symbol] {
+  word.reversed().map(it => Symbol { index: it.index, is_inverse: not it.is_inverse })
+}
+
+pub spec fn symbols_of(word: [Written]) -> [Symbol] { word.map(it => it.symbol) }
+
 // Repeats a word, or for a negative exponent its inverse, which is read backward.
 fn power(word: [Written], exponent: Int) -> List<Written> {
   require -1000 <= exponent <= 1000
   claim result.size == word.size * exponent.abs()
+  claim symbols_of(result) == raised(symbols_of(word), exponent)
 
   once: List<Written> = if exponent < 0 { inverted(word) } else { copy word }
   var repeated = List<Written>()
-  for _ in 0..exponent.abs() { repeated.extend(once) }
+  for done in 0..exponent.abs() {
+    invariant symbols_of(repeated)
+      == raised(symbols_of(word), if exponent < 0 { -done } else { done })
+
+    repeated.extend(once)
+  }
+
   repeated
 }
 
