@@ -1,6 +1,6 @@
 // A derivation has a word on each line, and each line claims to follow from the one before.
 import ./braid { StrandCount, Symbol, strands_needed }
-import ./moves { Move, find_move, is_move_at, is_one_move }
+import ./moves { Move, find_move, is_made_by, is_one_move }
 import ./notation { Mistake, Span, Written }
 import ./spelling { typed }
 
@@ -30,7 +30,7 @@ pub type Verdict =
 pub spec fn is_fair(verdict: Verdict, before: List<Symbol>?, after: List<Symbol>?) -> Bool {
   (some(one), some(other)) = (before, after) else return verdict is :unchecked
   match verdict {
-    :accepted(move) => is_one_move(one, other) and is_move_at(one, other, move.kind, move.at)
+    :accepted(move) => is_one_move(one, other) and is_made_by(one, other, move)
     :restated => one == other
     :rejected => one != other and not is_one_move(one, other)
     :unchecked => false
@@ -66,6 +66,20 @@ pub type Conclusion = no_steps | equal(moves: Int) | gap(step: Int)
 pub fn Derivation.conclusion(self) -> Conclusion {
   spec is_unbroken = every step in 0..@lines.size - 1 { follows(@lines[step], @lines[step + 1]) }
   claim (result is :equal(_)) == (@lines.size >= 2 and is_unbroken)
+  claim (result is :no_steps) == (@lines.size < 2)
+
+  // Each step that changes the symbols is counted as a move, and no other is.
+  claim if result is :equal(moves) {
+    moves == range_list(0, @lines.size - 1)
+      .count(step => @lines[step].word() != @lines[step + 1].word())
+  }
+
+  // The gap that's named is the first one.
+  claim if result is :gap(first) {
+    0 <= first < @lines.size - 1
+      and not follows(@lines[first], @lines[first + 1])
+      and every step in 0..first { follows(@lines[step], @lines[step + 1]) }
+  }
 
   if @verdicts.is_empty() { return :no_steps }
   if @verdicts.find_where(it => it is :rejected | :unchecked) is some(step) { return :gap(step) }

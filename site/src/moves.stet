@@ -63,6 +63,12 @@ pub spec fn is_one_move(before: [Symbol], after: [Symbol]) -> Bool {
   }
 }
 
+// All that `move` says is true of the step, including which symbols stand in the second word.
+pub spec fn is_made_by(before: [Symbol], after: [Symbol], move: Move) -> Bool {
+  is_move_at(before, after, move.kind, move.at)
+    and after[move.at..move.at + move.kind.added] == move.replacement
+}
+
 // Where the symbols that the move replaces end.
 pub fn Move.end(self) -> Int { @at + @kind.removed }
 
@@ -111,7 +117,7 @@ pub fn insertion(at: Size, first: Symbol) -> Move {
 // The move that turns one word into the other, if there is one.
 pub fn find_move(before: [Symbol], after: [Symbol]) -> Move? {
   claim (result is not none) == is_one_move(before, after)
-  claim if result is some(move) { is_move_at(before, after, move.kind, move.at) }
+  claim if result is some(move) { is_made_by(before, after, move) }
 
   for at in 0..before.size + 1 {
     if move_at(before, after, at) is some(move) { return move }
@@ -122,7 +128,7 @@ pub fn find_move(before: [Symbol], after: [Symbol]) -> Move? {
 
 fn move_at(before: [Symbol], after: [Symbol], at: Size) -> Move? {
   require at <= before.size
-  claim if result is some(move) { move.at == at and is_move_at(before, after, move.kind, at) }
+  claim if result is some(move) { move.at == at and is_made_by(before, after, move) }
   claim if result is none {
     every kind: Kind { not is_move_at(before, after, kind, at) }
   }

@@ -31,6 +31,15 @@ test "writing the same symbols another way isn't counted as a move" {
   expect tab.texts(css(".conclusion")) == ["Lines 1 and 2 are the same braid, with no moves."]
 }
 
+test "the conclusion counts just the moves, and names the first of several gaps" {
+  text = "# start\ns1^2 s3\ns1 s1 s3\n\ns1 s3 s1\ns3 s1 s1\ns3 s1^2"
+  tab = open_with(text)
+  expect tab.texts(css(".conclusion")) == ["Lines 2 and 7 are the same braid, by 2 moves."]
+  tab.type("Braid words", "{text}\n\ns2\ns2 x\ns1")
+  expect tab.texts(css(".conclusion"))
+    == ["There's a gap from line 7 to line 9, so this shows nothing yet, either way."]
+}
+
 test "a mistake is explained, and the steps on either side wait for it" {
   tab = open_with("s1\ns12\ns1")
   expect tab.texts(css(".line .mistake")) == ["Symbols go from s1 to s11."]
