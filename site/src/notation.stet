@@ -1,5 +1,6 @@
 // Reads a braid word as people type it, and expands its powers and groups into single symbols.
-import ./braid { Index, Symbol, max_crossings }
+import ./braid { Index, Symbol, max_crossings, max_strands }
+import ./grammar { after_any, after_separators, meaning, more_digits, raised }
 
 // A range of bytes in a line.
 pub data Span { start: Int, end: Int }
@@ -19,16 +20,22 @@ pub type Problem =
 
 pub data Mistake { problem: Problem, source: Span }
 
-const generator_names: [Str] = [`\sigma`, "sigma", "σ", "s"]
-const identity_names: [Str] = ["e", "ε"]
-const separators: [Str] = [" ", "\t", "\r", "\u{a0}", "*", "·", "⋅", `\cdot`, `\,`]
-const primes: [Str] = ["'", "’", "′"]
-const plain_digits: [Str] = ["0", "1", "2", "3", "4", "5", "6", "7", "8", "9"]
+pub spec fn is_over_a_limit(mistake: Mistake) -> Bool { mistake.problem is :too_long | :too_deep }
+
+pub const generator_names: [Str] = [`\sigma`, "sigma", "σ", "s"]
+pub const identity_names: [Str] = ["e", "ε"]
+pub const separators: [Str] = [" ", "\t", "\r", "\u{a0}", "*", "·", "⋅", `\cdot`, `\,`]
+pub const primes: [Str] = ["'", "’", "′"]
+pub const plain_digits: [Str] = ["0", "1", "2", "3", "4", "5", "6", "7", "8", "9"]
 pub const lowered_digits: [Str] = ["₀", "₁", "₂", "₃", "₄", "₅", "₆", "₇", "₈", "₉"]
-const raised_digits: [Str] = ["⁰", "¹", "²", "³", "⁴", "⁵", "⁶", "⁷", "⁸", "⁹"]
+pub const raised_digits: [Str] = ["⁰", "¹", "²", "³", "⁴", "⁵", "⁶", "⁷", "⁸", "⁹"]
 
 // Reads a line such as "= (s1 s2^-1)^3", and fails with the first Mistake in it.
 pub fn parse(line: Str) -> List<Written> {
+  claim if succeeds { meaning(line) == symbols_of(result) }
+  claim if succeeds { result.size <= max_crossings }
+  claim if fails mistake { meaning(line) is none or is_over_a_limit(mistake) }
+
   var reader = Reader { line }
   reader.skip_separators()
   _ = reader.eat("=")
@@ -46,20 +53,6 @@ pub fn parse(line: Str) -> List<Written> {
 pub fn readable_start(line: Str) -> List<Symbol> {
   written = parse(line) catch mistake { return readable_start(line[..mistake.source.start]) }
   written.map(it => it.symbol)
-}
-
-// What a power means: w⁰ is empty, wⁿ = wⁿ⁻¹ w, and w⁻ⁿ = (w⁻¹)ⁿ.
-pub spec fn raised(word: [Symbol], exponent: Int) -> [Symbol] {
-  decreases exponent.abs()
-
-  if exponent == 0 { return [] }
-  if exponent > 0 { return raised(word, exponent - 1) + word }
-  raised(word, exponent + 1) + undoing(word)
-}
-
-// The inverse of a word undoes its last symbol first.
-pub spec fn undoing(word: [Symbol]) -> [Symbol] {
-  word.reversed().map(it => Symbol { index: it.index, is_inverse: not it.is_inverse })
 }
 
 pub spec fn symbols_of(word: [Written]) -> [Symbol] { word.map(it => it.symbol) }
@@ -91,14 +84,28 @@ fn inverted(word: [Written]) -> List<Written> {
   word.reversed().map(written => Written { ..written, symbol: written.symbol.inverse() })
 }
 
+spec fn is_read(meant: grammar.Part?, word: [Written], rest: [u8]) -> Bool {
+  meant is some(part) and part.symbols == symbols_of(word) and part.rest == rest
+}
+
 type Reader { line: Str, at: Int = 0 }
+  claim 0 <= @at <= @line.size
 
 // Reads factors up to the end of the line or of the group.
 fn Reader.product(edit self) -> List<Written> {
   max_depth 40
+  spec meant = grammar.product(old @unread())
+  claim if succeeds {
+    is_read(meant, result, @unread()) and result.size <= max_crossings
+  }
+
+  claim if fails Mistake(mistake) { meant is none or is_over_a_limit(mistake) }
 
   var word = List<Written>()
   loop {
+    invariant word.size <= max_crossings
+    invariant meant == grammar.joined(symbols_of(word), grammar.product(@unread()))
+
     @skip_separators()
     if @rest().is_empty() or @rest().starts_with(")") { return word }
     start = @at
@@ -108,6 +115,15 @@ fn Reader.product(edit self) -> List<Written> {
 }
 
 fn Reader.factor(edit self) -> List<Written> {
+  spec meant = grammar.factor(old @unread())
+
+  // A huge power is cut short, but is still too long to be taken for a word.
+  claim if succeeds {
+    is_read(meant, result, @unread()) or result.size > max_crossings
+  }
+
+  claim if fails Mistake(mistake) { meant is none or is_over_a_limit(mistake) }
+
   start = @at
   if @eat_any(generator_names) {
     symbol = Symbol { index: @index(start) }
@@ -125,6 +141,10 @@ fn Reader.factor(edit self) -> List<Written> {
 
 // Reads 2, ₂, _2 or _{2}.
 fn Reader.index(edit self, start: Int) -> Index {
+  spec meant = grammar.subscript(old @unread())
+  claim succeeds == (meant is some(number) and 1 <= number.value < max_strands)
+  claim if succeeds { meant?.value == result and meant?.rest == @unread() }
+
   is_braced = @eat("_") and @eat("\{")
   number = @number(plain_digits)
     else @number(lowered_digits)
@@ -135,6 +155,12 @@ fn Reader.index(edit self, start: Int) -> Index {
 
 // Reads ^-2, ^{-2}, ^(-2), ⁻² or a prime. With none of those, the exponent is 1.
 fn Reader.exponent(edit self, start: Int) -> Int {
+  spec meant = grammar.exponent(old @unread())
+  claim fails == (meant is none)
+  claim if succeeds and meant is some(number) {
+    result == capped(number.value) and @unread() == number.rest
+  }
+
   if @eat_any(primes) { return -1 }
   if @eat("⁻") {
     return -(@number(raised_digits) else fail @mistake_since(start, :missing_power))
@@ -151,13 +177,34 @@ fn Reader.exponent(edit self, start: Int) -> Int {
 
 // Any number over `max_crossings` is too large to use, so one just over it stands for them all.
 fn Reader.number(edit self, digits: [Str]) -> Int? {
+  proved require every digit in digits { digit.size > 0 }
+  claim match grammar.number(old @unread(), digits) {
+    some(number) =>
+      number.value >= 0 and result == capped(number.value) and number.rest == @unread()
+    none => result is none and @unread() == old @unread()
+  }
+
   var number: Int? = none
+  spec var exact = 0
   loop {
+    invariant exact >= 0 and (number else 0) == capped(exact)
+    invariant more_digits(exact, @unread(), digits) == more_digits(0, old @unread(), digits)
+    invariant if number is none {
+      @unread() == old @unread()
+    } else {
+      after_any(old @unread(), digits) is not none
+    }
+
     digit = digits.find_where(text => @rest().starts_with(text)) else return number
     @at += digits[digit].size
+    spec exact = exact * 10 + digit
     number = min((number else 0) * 10 + digit, max_crossings + 1)
   }
 }
+
+spec fn capped(number: Int) -> Int { max(-max_crossings - 1, min(number, max_crossings + 1)) }
+
+spec fn Reader.unread(self) -> [u8] { @line.bytes[@at..] }
 
 fn Reader.rest(self) -> Str { @line[@at..] }
 
@@ -168,7 +215,14 @@ fn Reader.eat(edit self, text: Str) -> Bool {
 }
 
 fn Reader.eat_any(edit self, texts: [Str]) -> Bool {
-  for text in texts {
+  proved require every text in texts { text.size > 0 }
+  claim result == (after_any(old @unread(), texts) is not none)
+  claim @unread() == (after_any(old @unread(), texts) else old @unread())
+
+  for nth, text in texts {
+    invariant @unread() == old @unread()
+    invariant every earlier in texts[..nth] { not @unread().starts_with(earlier) }
+
     if @eat(text) { return true }
   }
 
@@ -176,7 +230,11 @@ fn Reader.eat_any(edit self, texts: [Str]) -> Bool {
 }
 
 fn Reader.skip_separators(edit self) {
-  while @eat_any(separators) {}
+  claim @unread() == after_separators(old @unread())
+
+  while @eat_any(separators) {
+    invariant after_separators(@unread()) == after_separators(old @unread())
+  }
 }
 
 fn Reader.mistake_since(self, start: Int, problem: Problem) -> Mistake {
