@@ -1,11 +1,9 @@
 // A derivation has a word on each line, and each line claims to follow from the one before.
-import ./braid { StrandCount, Symbol, strands_needed }
+import ./braid { StrandCount, Symbol, fits, strands_needed }
+import ./grammar { meaning }
 import ./moves { Move, find_move, is_made_by, is_one_move }
-import ./notation { Mistake, Span, Written }
+import ./notation { Mistake, Span, Written, is_over_a_limit, symbols_of }
 import ./spelling { typed }
-
-// Text that's pasted from a document often has these.
-const no_break_space = "\u{a0}"
 
 pub type Reading = word(List<Written>) | mistake(Mistake)
 
@@ -13,6 +11,12 @@ pub type Reading = word(List<Written>) | mistake(Mistake)
 pub data Line { key number: Size, span: Span, comment: Text, reading: Reading }
 
 pub fn Line.word(self) -> List<Symbol>? {
+  claim if @reading is :word(written) {
+    result is some(word) and word == symbols_of(written)
+  } else {
+    result is none
+  }
+
   :word(written) = @reading else return none
   written.map(it => it.symbol)
 }
@@ -53,6 +57,8 @@ pub type Derivation { pub readonly lines: List<Line>, pub readonly verdicts: Lis
   }
 
 pub fn Derivation.new(text: Str) -> Derivation {
+  claim are_lines_of(result.lines, text.parts('\n'))
+
   lines = read_lines(text)
   steps = max(lines.size - 1, 0)
   verdicts = List.filled_by(steps, step => judge(lines[step].word(), lines[step + 1].word()))
@@ -93,17 +99,73 @@ pub spec fn follows(before: Line, after: Line) -> Bool {
 
 // Equal braids have the same number of strands, so all the lines share one.
 pub fn Derivation.strands_needed(self) -> StrandCount {
+  claim every line in @lines { fits(line.word() else [], result) }
+  claim result == 1 or any line in @lines { not fits(line.word() else [], result - 1) }
+
   strands_needed(@lines.flat_map(line => line.word() else []))
+}
+
+// Each of `wholes` that has something to check is among the lines, once and in order, with what it
+// means. No other is.
+pub spec fn are_lines_of(lines: [Line], wholes: [[u8]]) -> Bool {
+  is_in_order = every at in 1..lines.size { lines[at - 1].number < lines[at].number }
+  is_complete = every index, whole in wholes {
+    lines.any(line => line.number == index + 1) == not is_wordless(source_of(whole))
+  }
+
+  is_faithful = every line in lines {
+    wholes.get(line.number - 1) is some(whole) and is_reading_of(line.reading, source_of(whole))
+  }
+
+  is_in_order and is_complete and is_faithful
+}
+
+spec fn source_of(whole: [u8]) -> [u8] { whole.cut('#').0 }
+
+spec fn is_wordless(source: [u8]) -> Bool {
+  marks = utf8_chars(source).filter(is_mark)
+  marks.size == 0 or marks == ['=']
+}
+
+// Anything but a tab, a line's end, a form feed, a space or a no-break space.
+spec fn is_mark(code: Int) -> Bool { code is not 9 | 10 | 12 | 13 | 32 | 160 }
+
+spec fn is_reading_of(reading: Reading, source: [u8]) -> Bool {
+  match reading {
+    :word(written) => meaning(source) == symbols_of(written)
+    :mistake(mistake) => meaning(source) is none or is_over_a_limit(mistake)
+  }
+}
+
+fn has_no_word(source: Str) -> Bool {
+  claim result == is_wordless(source)
+
+  var has_equals = false
+  for character in source.chars {
+    invariant utf8_chars(source).filter(is_mark)
+      == (if has_equals { ['='] } else { [] }) + utf8_chars(_rest).filter(is_mark)
+
+    // Text that's pasted from a document often has no-break spaces.
+    if character is ' ' | '\t' | '\n' | '\r' | '\u{c}' | '\u{a0}' { continue }
+    if character != '=' or has_equals { return false }
+    has_equals = true
+  }
+
+  true
 }
 
 // Lines that have no word yet are left out. That includes a lone "=", which is about to get one.
 fn read_lines(text: Str) -> List<Line> {
+  claim are_lines_of(result, text.parts('\n'))
+
   var lines = List<Line>(), start = 0
   for index, whole in text.split('\n').list() {
+    invariant are_lines_of(lines, text.parts('\n')[..index])
+
     span = Span { start, end: start + whole.size }
     start = span.end + 1
     (source, comment) = whole.cut('#')
-    if source.replace(no_break_space, " ").trim() is "" | "=" { continue }
+    if has_no_word(source) { continue }
 
     reading: Reading = :word(notation.parse(source)) catch mistake { :mistake(mistake) }
     lines.push(Line { number: index + 1, span, comment: (comment else "").trim(), reading })

@@ -1,3 +1,5 @@
+import ./helpers { Sketch, word_of }
+
 fn verdicts(text: Str) -> List<Text> {
   Derivation(text).verdicts.map(verdict => match verdict {
     :accepted(move) => "{move.kind.name} at {move.at}"
@@ -49,4 +51,66 @@ test "a piece of text selects every symbol that it stands for" {
 
 test "a line that only looks blank isn't taken for the identity" {
   expect Derivation("s1 s1'\n\u{a0}\n=\u{a0}").lines.size == 1
+}
+
+// What a line may hold: a word, a mistake, or nothing to check.
+table Content | text: Str      | reads_as: Str {
+  far         | "s1 s3"        | "s1 s3"
+  swapped     | "= s3 s1"      | "s3 s1"
+  respelled   | "\t=(σ₁σ₃)¹\r" | "s1 s3"
+  other       | "s2"           | "s2"
+  identity    | "= e"          | "e"
+  one         | "1"            | "e"
+  typo        | "s1 s"         | "mistake"
+  prose       | "đúng"         | "mistake"
+  two_equals  | "= ="          | "mistake"
+  empty       | ""             | ""
+  spaces      | " \t\u{a0}\r"  | ""
+  waiting     | "\u{a0}= "     | ""
+}
+
+fn text_of(rows: [(Content, Bool)]) -> Text {
+  rows
+    .map(((content, has_comment)) => content.text + if has_comment { "# s5 # ê" } else { "" })
+    .join("\n")
+}
+
+fn readings(text: Str) -> List<(Int, Text)> {
+  Derivation(text).lines
+    .map(line => (Int(line.number), line.word().map(it => typed(it)) else "mistake"))
+}
+
+test "each line with something on it is read, in order, and knows where it is" (
+  rows: List<(Content, Bool)>,
+) {
+  text = text_of(rows)
+  numbered = List.filled_by(rows.size, at => (at + 1, Text(rows[at].0.reads_as)))
+  expect readings(text) == numbered.filter(it => it.1 != "")
+  for line in Derivation(text).lines {
+    expect text[line.span.start..line.span.end] == text_of([rows[line.number - 1]])
+    expect text[..line.span.start].count("\n") == line.number - 1
+  }
+}
+
+test "words that are written below a line read back there, and leave the other lines alone" (
+  rows: List<(Content, Bool)>,
+  sketches: List<Sketch>,
+  pick: u8,
+) {
+  (text, words) = (text_of(rows), sketches.map(word_of))
+  lines = Derivation(text).lines
+  if lines.is_empty() { return }
+
+  at = Int(pick) % lines.size
+  (before, after) = (readings(text), readings(lines[at].followed_by(words, text)))
+  expect after.map(it => it.1)
+    == before[..at + 1].map(it => it.1)
+      + words.map(it => typed(it))
+      + before[at + 1..].map(it => it.1)
+}
+
+test "a false step is found at the end of a long derivation" {
+  text = "s1 s3\n\ns3 s1\n".repeat(500)
+  expect Derivation(text).conclusion() == :equal(999)
+  expect Derivation("{text}s1").conclusion() == :gap(999)
 }
