@@ -1,6 +1,7 @@
 import test_tabs { BrowserTab, css, wait }
 import ./band { Point }
 import ./reading { crossings_seen, number_in, open_with }
+import ./tracing { styled }
 
 with test_tabs
 
@@ -53,6 +54,30 @@ test "each pair of loops has its linking number" {
   tab.click("Show where B and C cross")
   expect tab.texts(css(".working p"))
     == ["Their crossings: 0 right-handed and 6 left-handed.", "(0 − 6) ÷ 2 = −3"]
+}
+
+test "twelve loops each have a color of their own, and all 66 pairs have a row" {
+  set_time_limit(120s)
+  tab = open_joined("s1^2 s6^-4 s11^6")
+  expect tab.texts(css(".facts h2")) == ["12 loops: a link"]
+  expect List.filled_by(12, ink => tab.count(css(".picture .rope.ink-{ink}"))) == [1; 12]
+  expect Set.of(List.filled_by(12, ink => styled(".ink-{ink}", "--ink"))).size == 12
+
+  var cells = List<Text>()
+  for at, first in "ABCDEFGHIJKL".bytes {
+    for second in "ABCDEFGHIJKL".bytes[at + 1..] {
+      pair = "{Char(first)} {Char(second)}"
+      cells.push(pair)
+      cells.push(match pair {
+        "A B" => "+1"
+        "F G" => "−2"
+        "K L" => "+3"
+        else => "0"
+      })
+    }
+  }
+
+  expect tab.texts(css(".linkings td")) == cells
 }
 
 test "choosing a pair marks just the crossings between its loops" {

@@ -1,6 +1,15 @@
 // Reads a drawing as a person would, from its curves alone.
 import ./band { Point }
 
+const style_sheet: Str = embed "../picture.css"
+
+// What the picture's style sheet gives a property, in the rule that has just this selector.
+pub fn styled(selector: Str, property: Str) -> Text {
+  rule = style_sheet.cut_text("\n{selector} \{").1 else panic("{selector} has no rule")
+  value = rule.cut('}').0.cut_text(" {property}:").1 else panic("{selector} has no {property}")
+  value.cut(';').0.trim()
+}
+
 // Where a strand is broken, the strand that passes through the break, and the crossing's sign.
 pub data Seen { at: Point, over: Int, under: Int, sign: Int }
 

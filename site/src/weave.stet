@@ -56,4 +56,8 @@ pub fn Weave.new(word: [Symbol], strands: StrandCount) -> Weave {
 }
 
 // The sum of the crossings' signs.
-pub fn Weave.writhe(self) -> Int { @word.sum(symbol => symbol.sign()) }
+pub fn Weave.writhe(self) -> Int {
+  claim result == @word.count(it => not it.is_inverse) - @word.count(it => it.is_inverse)
+
+  @word.sum(symbol => symbol.sign())
+}
