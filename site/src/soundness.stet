@@ -1,7 +1,12 @@
 // A check on the definition of a move. If it let in a false relation, such as σ₁σ₂ = σ₂σ₁ or
-// σ₁σ₁ = e, then some accepted step would change one of the things that equal braids share.
-import ./braid { Symbol, strand_in }
+// σ₁σ₂⁻¹σ₁ = σ₂σ₁⁻¹σ₂, then some accepted step would change one of the things that equal braids
+// share.
+import ./braid { Symbol, max_strands, strand_in }
+import ./derivation { Derivation, Line, follows }
+import ./dynnikov { Place, at_rest, crossed, dragged, is_same_braid, twisted }
 import ./moves { Kind, is_move_at, is_relation }
+
+part proofs/soundness
 
 // An accepted step never changes where a strand ends, or the sum of the signs.
 pub proof fn a_move_does_no_harm(before: [Symbol], after: [Symbol], kind: Kind, at: Int, row: Int) {
@@ -17,12 +22,48 @@ pub proof fn a_move_does_no_harm(before: [Symbol], after: [Symbol], kind: Kind, 
   sides_agree(kind, left, right, strand_in(tail, row))
 }
 
-proof fn sides_agree(kind: Kind, left: [Symbol], right: [Symbol], row: Int) {
-  require is_relation(kind, left, right)
-  claim strand_in(left, row) == strand_in(right, row)
-  claim left.sum(symbol => symbol.sign()) == right.sum(symbol => symbol.sign())
+// Nor does it change the braid, as Dynnikov's coordinates judge that.
+pub proof fn a_move_keeps_the_braid(before: [Symbol], after: [Symbol], kind: Kind, at: Int) {
+  require is_move_at(before, after, kind, at)
+  claim is_same_braid(before, after)
+
+  (head, tail) = (before[..at], before[at + kind.removed..])
+  (left, right) = (before[at..at + kind.removed], after[at..at + kind.added])
+  prove before == head + left + tail and after == head + right + tail
+  dragging_joins(at_rest(), head + left, tail)
+  dragging_joins(at_rest(), head + right, tail)
+  dragging_joins(at_rest(), head, left)
+  dragging_joins(at_rest(), head, right)
+  sides_drag_alike(kind, left, right, dragged(at_rest(), head))
 }
 
-proof fn tracing_joins(head: [Symbol], tail: [Symbol], row: Int) {
-  claim strand_in(head + tail, row) == strand_in(head, strand_in(tail, row))
+// The rule about signs is neither too loose nor too strict. Of all the ways to put signs on
+// σᵢσⱼσᵢ = σⱼσᵢσⱼ, it permits just those that are true.
+pub proof fn the_signs_are_right(left: [Symbol], right: [Symbol]) {
+  require is_zigzag(left) and is_zigzag(right)
+  require right[0].index == left[1].index and right[1].index == left[0].index
+  claim is_relation(:slide, left, right) == is_same_braid(left, right)
+
+  if is_relation(:slide, left, right) { sides_drag_alike(:slide, left, right, at_rest()) }
+  dragged_by_a_zigzag(at_rest(), left)
+  dragged_by_a_zigzag(at_rest(), right)
+  only_slides_agree(signs_of(left), signs_of(right))
+  only_slides_agree(signs_of(right), signs_of(left))
+}
+
+// σᵢσⱼσᵢ for neighbors i and j, with any signs.
+pub spec fn is_zigzag(word: [Symbol]) -> Bool {
+  word.size == 3 and (word[0].index - word[1].index).abs() == 1 and word[2].index == word[0].index
+}
+
+// When the page says that the first and last lines are the same braid, they are.
+pub proof fn a_conclusion_is_true(derivation: Derivation) {
+  require derivation.conclusion() is :equal(_)
+  claim are_same_braid(derivation.lines[0], derivation.lines[derivation.lines.size - 1])
+
+  a_chain_keeps_the_braid(derivation.lines, derivation.lines.size - 1)
+}
+
+pub spec fn are_same_braid(first: Line, last: Line) -> Bool {
+  first.word() is some(one) and last.word() is some(other) and is_same_braid(one, other)
 }
