@@ -1,4 +1,4 @@
-import test_tabs { css, open_tab }
+import test_tabs { css, open_tab, wait }
 import ./reading { crossings_drawn, crossings_seen, number_in, open_with }
 
 with test_tabs
@@ -76,6 +76,36 @@ test "the longest word on the most strands has all of its crossings" {
   tab = open_with("(s1 s3' s5 s7 s9 s11 s2 s4 s6' s8)^30")
   paths = List.filled_by(12, it => tab.attribute(css(".rope:nth-of-type({13 + it})"), "d") else "")
   expect paths.sum(path => path.count("M") - 1) == 300 and tab.count(css(".symbol")) == 300
+}
+
+test "at 300 crossings the right strand is on top at each, along the braid and around the ring" {
+  set_time_limit(120s)
+  tab = open_with("(s1 s3' s5 s7 s9 s11 s2 s4 s6' s8 s10^-2)^25")
+
+  // A negative number is an inverse.
+  turn = [1, -3, 5, 7, 9, 11, 2, 4, -6, 8, -10, -10]
+  var rows = List.filled_by(12, row => row), expected = List<(Int, Int, Int)>()
+  for at in 0..300 {
+    symbol = turn[at % 12]
+    (upper, lower) = (copy rows[symbol.abs() - 1], copy rows[symbol.abs()])
+    expected.push(if symbol > 0 { (upper, lower, 1) } else { (lower, upper, -1) })
+    rows.swap(symbol.abs() - 1, symbol.abs())
+  }
+
+  straight = crossings_seen(tab).sorted_by(it => it.at.x.ordered_bits())
+  expect straight.map(it => (it.over, it.under, it.sign)) == expected
+
+  // The ring starts at its lowest point, and runs clockwise.
+  tab.set_reduced_motion(true)
+  tab.click("Join the ends")
+  wait(100ms)
+  seen = crossings_seen(tab)
+  middle = seen.sum(it => it.at.y) / 300.0
+  around = seen.sorted_by(it => it.at.x.atan2(middle - it.at.y).ordered_bits())
+  expect around.map(it => (it.over, it.under, it.sign)) == expected
+
+  // Once the ring has closed, its first and last crossings are only some rows apart.
+  expect around[0].at.minus(around[299].at).length() < 700.0
 }
 
 test "a phone's keyboard leaves what's typed alone" {
