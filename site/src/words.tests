@@ -1,0 +1,77 @@
+// What the page says in Vietnamese, wherever a wrong word or a swapped number would mislead.
+import test_tabs { BrowserTab, css, wait }
+import ./reading { open_with }
+
+with test_tabs
+
+const look = "Tìm các bước còn thiếu"
+
+fn open_in_vietnamese(text: Str) -> BrowserTab {
+  tab = open_with(text)
+  tab.click("Tiếng Việt")
+  tab
+}
+
+test "a rejected step and its gap are told the same thing, whether or not the braids are equal" {
+  (second_line, change) = each(("s3", "σ₁ σ₂ σ₂⁻¹ σ₁⁻¹ → e"), ("s3 s2 s1 s2' s1'", "σ₁ σ₂ → σ₂ σ₁"))
+  tab = open_in_vietnamese("s3 s1 s2 s2' s1'\n\n{second_line}")
+
+  // "Not exactly one move. The two lines may still be the same braid."
+  expect tab.texts(css(".step p"))
+    == ["Không phải đúng một phép biến đổi {change} Hai dòng vẫn có thể là cùng một bện. {look}"]
+
+  // "There's still a gap from line 1 to line 3, so one can't yet conclude equal or different."
+  expect tab.texts(css(".conclusion"))
+    == ["Còn chỗ hổng từ dòng 1 đến dòng 3, nên chưa thể kết luận bằng nhau hay khác nhau."]
+}
+
+test "a search that fails claims nothing, and leaves the gap as it was" {
+  tab = open_in_vietnamese("s1 s2\ns2 s1")
+  conclusion = tab.texts(css(".conclusion"))
+  tab.click(look)
+
+  // "A quick search hasn't found a way. That doesn't show that there's no way."
+  expect tab.texts(css(".step small")) == [
+    "Hai dòng vẫn có thể là cùng một bện.",
+    "Lần tìm nhanh chưa thấy cách nào. Điều đó không chứng tỏ là không có cách.",
+  ]
+  expect tab.texts(css(".conclusion")) == conclusion
+}
+
+test "each move has its own name, and so do the steps that aren't moves" {
+  text = "s3 s1 s2 s1 s2'\ns3 s2 s1 s2 s2'\ns3 s2 s1\ns3 s2 s1 s4' s4\ns3 s2 s4' s1 s4\n(s3 s2) s4' s1 s4"
+  tab = open_in_vietnamese(text)
+  expect tab.texts(css(".step strong"))
+    == ["Hệ thức bện", "Khử cặp nghịch đảo", "Chèn cặp nghịch đảo", "Giao hoán xa"]
+  expect tab.texts(css(".conclusion")) == ["Dòng 1 và dòng 6 là cùng một bện, qua 4 phép biến đổi."]
+
+  tab.type("Các từ bện", "s1^2\ns1 s1")
+  expect tab.texts(css(".step")) == ["Vẫn các ký hiệu ấy, nên không có phép biến đổi nào"]
+  expect tab.texts(css(".conclusion"))
+    == ["Dòng 1 và dòng 2 là cùng một bện, không cần phép biến đổi nào."]
+
+  tab.type("Các từ bện", "s1\ns")
+  expect tab.texts(css(".step")) == ["Chưa kiểm tra cho đến khi đọc được cả hai dòng"]
+}
+
+test "each count is in its own place in the sentence" {
+  tab = open_in_vietnamese("s1^3 s1' s2^2")
+  expect tab.name_of(css(".picture")) == "Một bện gồm 3 sợi với 6 điểm giao"
+  tab.click("Nối hai đầu")
+  wait(1s)
+  expect tab.name_of(css(".picture")) == "Một bện đóng gồm 3 vòng với 6 điểm giao"
+  expect tab.texts(css(".facts h2")) == ["3 vòng: một liên kết"]
+
+  // "Dương" is positive, and "âm" is negative.
+  tab.click("Chỉ ra nơi A và B giao nhau")
+  expect tab.texts(css(".working p"))
+    == ["Điểm giao của chúng: 3 dương và 1 âm.", "(3 − 1) ÷ 2 = +1"]
+
+  // "A linking number of 0 doesn't show that the two loops can be pulled apart."
+  tab.click("Chỉ ra nơi A và C giao nhau")
+  expect tab.texts(css(".working .hint"))
+    == ["Số liên kết bằng 0 không chứng tỏ rằng hai vòng tách rời được."]
+
+  tab.type("Các từ bện", "s1^3")
+  expect tab.texts(css(".facts h2")) == ["Một vòng: một nút"]
+}
