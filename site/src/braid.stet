@@ -51,6 +51,10 @@ pub spec fn strand_in(word: [Symbol], row: Int) -> Int {
 
 // How many symbols two words share at the start, and how many of the rest they share at the end.
 pub fn shared_ends(one: [Symbol], other: [Symbol]) -> (Size, Size) {
+  claim result.0 + result.1 <= min(one.size, other.size)
+  claim one[..result.0] == other[..result.0]
+  claim one[one.size - result.1..] == other[other.size - result.1..]
+
   shorter = min(one.size, other.size)
   var head = 0, tail = 0
   while head < shorter and one[head] == other[head] { head += 1 }
