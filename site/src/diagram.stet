@@ -22,6 +22,12 @@ pub data Diagram {
 }
 
 pub fn Diagram.new(weave: Weave, bend: F64) -> Diagram {
+  // A strand is broken once for each crossing at which it's underneath, and never otherwise.
+  claim result.crossings.size == weave.word.size and result.strands.size == weave.strands
+  claim every strand, arcs in result.strands {
+    arcs.size == 1 + weave.crossings.count(it => it.under == strand)
+  }
+
   // The shortest words get a blank column or two, so that there's something to bend.
   band = Band { columns: max(weave.word.size, 2), rows: weave.strands, bend }
   crossings = List.filled_by(weave.word.size, column => {
@@ -58,9 +64,15 @@ fn arrowhead(at: Point, heading: Point) -> Arc {
 }
 
 fn trace(weave: Weave, band: Band, strand: Int) -> List<Arc> {
+  proved require band.columns >= weave.crossings.size
+  claim result.size == 1 + weave.crossings.count(it => it.under == strand)
+
   var arcs = List<Arc>(), row = strand
   var arc: Arc = [band.place(-band.lead(), F64(row))]
   for column in 0..band.columns {
+    invariant arcs.size
+      == weave.crossings[..min(column, weave.crossings.size)].count(it => it.under == strand)
+
     path = passage(weave, band, column, row)
     if weave.crossings.get(column)?.under == strand {
       (gap_start, gap_end) = gap(weave, band, path)
