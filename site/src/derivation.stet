@@ -182,6 +182,14 @@ pub fn Derivation.position_near(self, number: Int) -> Int {
 // The positions of the symbols that are written in `range` of the whole text. Inside a power, one
 // piece of text stands for several symbols, which may be far apart.
 pub fn Line.symbols_in(self, range: Span) -> List<Int> {
+  claim every at in 1..result.size { result[at - 1] < result[at] }
+  claim every at in result { @word() is some(word) and 0 <= at < word.size }
+  claim if @reading is :word(written) {
+    every at, it in written {
+      result.has(at) == share_a_byte(it.source, range, @span.start)
+    }
+  }
+
   :word(written) = @reading else return []
   (start, end) = (range.start - @span.start, range.end - @span.start)
   var positions = List<Int>()
@@ -190,6 +198,12 @@ pub fn Line.symbols_in(self, range: Span) -> List<Int> {
   }
 
   positions
+}
+
+// `source` counts from the start of its line, which is `offset` bytes into the whole text.
+pub spec fn share_a_byte(source: Span, range: Span, offset: Int) -> Bool {
+  (start, end) = (offset + source.start, offset + source.end)
+  start < end and range.start < range.end and start < range.end and range.start < end
 }
 
 // The whole text, with a new line for each of `words` just below this one.
