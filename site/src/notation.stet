@@ -41,7 +41,7 @@ pub fn parse(line: Str) -> List<Written> {
   _ = reader.eat("=")
 
   // Books write 1 for the identity. Among other symbols, a 1 is more likely to be a slip.
-  if reader.rest().trim() == "1" { return [] }
+  if reader.has_only("1") { return [] }
 
   word = reader.product() catch TooDeep(_) { fail reader.mistake_since(0, :too_deep) }
   if not reader.rest().is_empty() { fail reader.unexpected() }
@@ -235,6 +235,15 @@ fn Reader.skip_separators(edit self) {
   while @eat_any(separators) {
     invariant after_separators(@unread()) == after_separators(old @unread())
   }
+}
+
+// Whether the rest of the line is just `text`, apart from separators.
+fn Reader.has_only(self, text: Str) -> Bool {
+  var ahead = copy self
+  ahead.skip_separators()
+  if not ahead.eat(text) { return false }
+  ahead.skip_separators()
+  ahead.rest().is_empty()
 }
 
 fn Reader.mistake_since(self, start: Int, problem: Problem) -> Mistake {

@@ -36,6 +36,11 @@ test "the identity has no symbols" {
   expect symbols(each("e", "ε", "1", " = 1 ", "()", "s1^0", "e^99999999999999999999")).is_empty()
 }
 
+test "a lone 1 is the identity among no-break spaces too, but not beside anything else" {
+  expect symbols(each("=\u{a0}1", "1\u{a0}", "\t1\r")).is_empty()
+  expect complaint(each("1 s1", "11", "1^2", "=\u{a0}1 1")) == (:unexpected("1"), "1")
+}
+
 test "each symbol remembers the text that it came from" {
   line = "σ₁² (s2 s3')^-1"
   sources = parse(line).map(written => Text(line[written.source.start..written.source.end]))
