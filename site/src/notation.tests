@@ -73,6 +73,12 @@ test "a word has at most 300 symbols, however it's written" {
   expect complaint("(".repeat(5000)) is some((:too_deep, _))
 }
 
+test "brackets go 39 deep, and any number may stand side by side" {
+  expect expanded("{"(".repeat(39)}s1 s2{")'".repeat(39)}") == "s2^-1 s1^-1"
+  expect complaint("{"(".repeat(40)}s1{")".repeat(40)}") is some((:too_deep, _))
+  expect symbols("((s1))".repeat(300)).size == 300
+}
+
 test "a word that's written out reads back the same" (word: List<Symbol>) {
   if word.size > max_crossings { return }
   expect symbols(typed(word)) == word
