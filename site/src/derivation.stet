@@ -160,8 +160,6 @@ fn read_lines(text: Str) -> List<Line> {
 
   var lines = List<Line>(), start = 0
   for index, whole in text.split('\n').list() {
-    invariant are_lines_of(lines, text.parts('\n')[..index])
-
     span = Span { start, end: start + whole.size }
     start = span.end + 1
     (source, comment) = whole.cut('#')

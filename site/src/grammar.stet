@@ -13,7 +13,9 @@ pub spec data Number { value: Int, rest: [u8] }
 pub spec fn meaning(line: [u8]) -> [Symbol]? {
   start = after_separators(line)
   text = start.strip_prefix("=") else start
-  if after_separators(text).strip_prefix("1") is some(rest) and after_separators(rest).size == 0 { return [] }
+  if after_separators(text).strip_prefix("1") is some(rest) and after_separators(rest).size == 0 {
+    return []
+  }
 
   whole = try product(text)
   if whole.rest.size == 0 { whole.symbols } else { none }

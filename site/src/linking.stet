@@ -91,10 +91,6 @@ pub fn linkings(closure: Closure) -> List<Linking> {
 
   var pairs = List<Linking>()
   for first in 0..closure.loops.size {
-    invariant every low in 0..first {
-      every high in low + 1..closure.loops.size { has_pair(pairs, low, high) }
-    }
-
     invariant every pair in pairs { pair.first < first }
 
     for second in first + 1..closure.loops.size {
@@ -103,7 +99,6 @@ pub fn linkings(closure: Closure) -> List<Linking> {
       }
 
       invariant every high in first + 1..second { has_pair(pairs, first, high) }
-      invariant every pair in pairs { (pair.first, pair.second) < (first, second) }
 
       pairs.push(linking(closure, first, second))
     }

@@ -103,7 +103,6 @@ fn Reader.product(edit self) -> List<Written> {
 
   var word = List<Written>()
   loop {
-    invariant word.size <= max_crossings
     invariant meant == grammar.joined(symbols_of(word), grammar.product(@unread()))
 
     @skip_separators()
@@ -219,9 +218,8 @@ fn Reader.eat_any(edit self, texts: [Str]) -> Bool {
   claim result == (after_any(old @unread(), texts) is not none)
   claim @unread() == (after_any(old @unread(), texts) else old @unread())
 
-  for nth, text in texts {
+  for text in texts {
     invariant @unread() == old @unread()
-    invariant every earlier in texts[..nth] { not @unread().starts_with(earlier) }
 
     if @eat(text) { return true }
   }

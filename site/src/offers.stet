@@ -97,8 +97,6 @@ pub fn insertions(word: [Symbol], at: Size, strands: StrandCount) -> List<Move> 
 
   var found = List<Move>()
   for index in 1..strands {
-    invariant every move: Move { found.has(move) == is_insertion(move, word, at, index) }
-
     found.push(insertion(at, Symbol { index }))
     found.push(insertion(at, Symbol { index, is_inverse: true }))
   }

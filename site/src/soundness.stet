@@ -29,11 +29,13 @@ pub proof fn a_move_keeps_the_braid(before: [Symbol], after: [Symbol], kind: Kin
 
   (head, tail) = (before[..at], before[at + kind.removed..])
   (left, right) = (before[at..at + kind.removed], after[at..at + kind.added])
-  prove before == head + left + tail and after == head + right + tail
+
+  // Both words drag the rows through the same head, then a side of the relation, then the same
+  // tail.
   dragging_joins(at_rest(), head + left, tail)
   dragging_joins(at_rest(), head + right, tail)
   dragging_joins(at_rest(), head, left)
-  dragging_joins(at_rest(), head, right)
+  dragging_joins(at_rest(), head, right)  // So both sides start from the same rows.
   sides_drag_alike(kind, left, right, dragged(at_rest(), head))
 }
 

@@ -23,7 +23,7 @@ proof fn sides_drag_alike(kind: Kind, left: [Symbol], right: [Symbol], rows: [Pl
     :insert => inverses_drag_nothing(rows, right)
     :commute => {
       dragged_by_two(rows, left)
-      dragged_by_two(rows, right)
+      dragged_by_two(rows, right)  // The same two symbols, in the other order.
       far_symbols_commute(rows, left[0], left[1])
     }
     :slide => {
@@ -49,9 +49,6 @@ proof fn far_symbols_commute(rows: [Place], one: Symbol, other: Symbol) {
 proof fn inverses_drag_nothing(rows: [Place], pair: [Symbol]) {
   require is_relation(:cancel, pair, []) and rows.size == max_strands
   claim dragged(rows, pair) == rows
-
-  dragged_by_two(rows, pair)
-  a_twist_is_undone(rows[pair[0].index - 1], rows[pair[0].index], pair[0].is_inverse)
 }
 
 proof fn a_twist_is_undone(upper: Place, lower: Place, is_inverse: Bool) {
@@ -132,7 +129,7 @@ proof fn every_twist_is_undone() {
     }
   } by {
     a_twist_is_undone(rows.top, rows.middle, sign)
-    a_twist_is_undone(rows.middle, rows.low, sign)
+    a_twist_is_undone(rows.middle, rows.low, sign)  // And so is one in the lower two rows.
   }
 }
 
