@@ -72,3 +72,12 @@ test "a search that fails claims nothing, and is offered again for other words" 
   tab.press_in("Braid words", "'")
   expect tab.is_visible(look)
 }
+
+test "dots that stand for something left out aren't read as a word" {
+  tab = open_with("s1 s1'\n· · ·")
+  expect tab.texts(css(".conclusion"))
+    == ["There's a gap from line 1 to line 2, so this shows nothing yet, either way."]
+  tab.type("Braid words", "σ1σ2 · · · σ5")
+  expect tab.texts(css(".facts")) == ["There's nothing to count until this line can be read."]
+  expect tab.texts(css(".symbol-label")) == ["σ₁", "σ₂"]
+}
