@@ -144,3 +144,28 @@ test "so does every power of a symbol and of a group, in every notation" {
     }
   }
 }
+
+type Filler = List<u8> where it.size <= 6
+
+// Spaces and signs of multiplication, and how many are signs.
+fn filling(picks: Filler) -> (Text, Int) {
+  pieces = ["*", "·", "⋅", `\cdot`, " ", "\t", "\u{a0}", `\,`]
+  (picks.map(pick => pieces[pick % 8]).join(""), picks.count(pick => pick % 8 < 4))
+}
+
+test "a word is only read if nothing seems to be left out of it" (strokes: Strokes, picks: Filler) {
+  factors = factors_of(strokes) + [Factor { base: :generator(1), exponent: 1, style: 0 }]
+  if plain_reading(factors, 1).size >= 300 or is_too_long(factors) { return }
+
+  (word, (filler, signs)) = (text_of(factors), filling(picks))
+  expect is_read("{word}{filler}s2") == (signs <= 1)
+  expect is_read("({word}{filler}s2)") == (signs <= 1)
+  expect is_read("{word}{filler}") == (signs == 0)
+  expect is_read("({word}{filler}) s2") == (signs == 0)
+  expect not is_read(filler) and not is_read("={filler}")
+}
+
+fn is_read(line: Str) -> Bool {
+  _ = parse(line) catch _ { return false }
+  true
+}

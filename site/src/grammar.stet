@@ -2,33 +2,34 @@
 // depth, and its numbers are exact.
 import ./braid { Index, Symbol }
 import ./notation {
-  generator_names, identity_names, lowered_digits, plain_digits, primes, raised_digits, separators,
+  generator_names, identity_names, lowered_digits, plain_digits, primes, raised_digits, separators, spaces, times_signs,
 }
 
 // Something that's at the start of a text, and the text that's left after it.
 pub spec data Part { symbols: [Symbol], rest: [u8] }
 pub spec data Number { value: Int, rest: [u8] }
 
-// A line is a product or a lone 1, and may begin with "=". If it's neither, it means nothing.
+// A line is a product or a lone 1, and may begin with "=". If it's neither, it means nothing. The
+// identity has to be written, so a line with no factors means nothing too.
 pub spec fn meaning(line: [u8]) -> [Symbol]? {
-  start = after_separators(line)
-  text = start.strip_prefix("=") else start
-  if after_separators(text).strip_prefix("1") is some(rest) and after_separators(rest).size == 0 {
-    return []
-  }
+  start = after_spaces(line)
+  text = after_spaces(start.strip_prefix("=") else start)
+  if text.size == 0 { return none }
+  if text.strip_prefix("1") is some(rest) and after_spaces(rest).size == 0 { return [] }
 
   whole = try product(text)
   if whole.rest.size == 0 { whole.symbols } else { none }
 }
 
-// A product is its factors' symbols in order, up to the end of the line or of the group.
+// A product is its factors' symbols in order, up to the end of the line or of the group. A sign of
+// multiplication belongs to the factor after it, which has one at most.
 pub spec fn product(text: [u8]) -> Part? {
   decreases (text.size, 2)
   claim if result is some(part) { part.rest.size <= text.size }
 
-  start = after_separators(text)
+  start = after_spaces(text)
   if start.size == 0 or start.starts_with(")") { return Part { symbols: [], rest: start } }
-  first = try factor(start)
+  first = try factor(after_sign(start))
   joined(first.symbols, product(first.rest))
 }
 
@@ -125,6 +126,21 @@ pub spec fn more_digits(so_far: Int, text: [u8], digits: [Str]) -> Number {
   digit = digits.find_where(it => it.size > 0 and text.starts_with(it))
     else return Number { value: so_far, rest: text }
   more_digits(so_far * 10 + digit, text[digits[digit].size..], digits)
+}
+
+pub spec fn after_sign(text: [u8]) -> [u8] {
+  claim result.size <= text.size
+
+  rest = after_any(text, times_signs) else return text
+  after_spaces(rest)
+}
+
+pub spec fn after_spaces(text: [u8]) -> [u8] {
+  decreases text.size
+  claim result.size <= text.size
+
+  rest = after_any(text, spaces) else return text
+  after_spaces(rest)
 }
 
 pub spec fn after_separators(text: [u8]) -> [u8] {

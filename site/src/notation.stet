@@ -25,6 +25,8 @@ pub spec fn is_over_a_limit(mistake: Mistake) -> Bool { mistake.problem is :too_
 pub const generator_names: [Str] = [`\sigma`, "sigma", "σ", "s"]
 pub const identity_names: [Str] = ["e", "ε"]
 pub const separators: [Str] = [" ", "\t", "\r", "\u{a0}", "*", "·", "⋅", `\cdot`, `\,`]
+pub const spaces: [Str] = [" ", "\t", "\r", "\u{a0}", `\,`]
+pub const times_signs: [Str] = ["*", "·", "⋅", `\cdot`]
 pub const primes: [Str] = ["'", "’", "′"]
 pub const plain_digits: [Str] = ["0", "1", "2", "3", "4", "5", "6", "7", "8", "9"]
 pub const lowered_digits: [Str] = ["₀", "₁", "₂", "₃", "₄", "₅", "₆", "₇", "₈", "₉"]
