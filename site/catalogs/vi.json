@@ -72,6 +72,7 @@
   "site/src/words.Say.shown_equal: Lines {first} and {last} are the same braid, {moves, plural, =0 {with no moves} one {by # move} other {by # moves}}.": "Dòng {first} và dòng {last} là cùng một bện, {moves, plural, =0 {không cần phép biến đổi nào} other {qua # phép biến đổi}}.",
   "site/src/words.Say.gap: There's a gap from line {from} to line {to}, so this shows nothing yet, either way.": "Còn chỗ hổng từ dòng {from} đến dòng {to}, nên chưa thể kết luận bằng nhau hay khác nhau.",
   "site/src/words.Say.unexpected: “{text}” doesn't belong here. Symbols look like s1, s2^-1 or (s1 s2)^3.": "“{text}” không đúng chỗ. Ký hiệu có dạng s1, s2^-1 hoặc (s1 s2)^3.",
+  "site/src/words.Say.missing_symbol: Something is missing here. Write out every symbol, as in s1 s2 s3.": "Ở đây còn thiếu ký hiệu. Hãy viết đầy đủ từng ký hiệu, như s1 s2 s3.",
   "site/src/words.Say.missing_index: A symbol needs a number, as in s1.": "Ký hiệu cần có chỉ số, như s1.",
   "site/src/words.Say.bad_index: Symbols go from s1 to s{most}.": "Các ký hiệu đi từ s1 đến s{most}.",
   "site/src/words.Say.missing_power: A power is a whole number, as in s1^3 or s1^-1.": "Số mũ là một số nguyên, như trong s1^3 hoặc s1^-1.",

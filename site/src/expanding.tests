@@ -73,6 +73,11 @@ fn in_digits(number: Int, digits: Str) -> Text {
 
 fn expect_the_plain_reading(factors: [Factor]) {
   text = text_of(factors)
+  if factors.is_empty() {
+    expect parse(text) fails Mistake { problem: :missing_symbol, .. }
+    return
+  }
+
   if is_too_long(factors) {
     expect parse(text) fails Mistake { problem: :too_long, .. }
     return

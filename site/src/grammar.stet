@@ -2,7 +2,7 @@
 // depth, and its numbers are exact.
 import ./braid { Index, Symbol }
 import ./notation {
-  generator_names, identity_names, lowered_digits, plain_digits, primes, raised_digits, separators, spaces, times_signs,
+  generator_names, identity_names, lowered_digits, plain_digits, primes, raised_digits, spaces, times_signs,
 }
 
 // Something that's at the start of a text, and the text that's left after it.
@@ -141,14 +141,6 @@ pub spec fn after_spaces(text: [u8]) -> [u8] {
 
   rest = after_any(text, spaces) else return text
   after_spaces(rest)
-}
-
-pub spec fn after_separators(text: [u8]) -> [u8] {
-  decreases text.size
-  claim result.size <= text.size
-
-  rest = after_any(text, separators) else return text
-  after_separators(rest)
 }
 
 // What's left after the first of `choices` that the text starts with.

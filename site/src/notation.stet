@@ -1,6 +1,6 @@
 // Reads a braid word as people type it, and expands its powers and groups into single symbols.
 import ./braid { Index, Symbol, max_crossings, max_strands }
-import ./grammar { after_any, after_separators, meaning, more_digits, raised }
+import ./grammar { after_any, after_sign, after_spaces, meaning, more_digits, raised }
 
 // A range of bytes in a line.
 pub data Span { start: Int, end: Int }
@@ -10,6 +10,7 @@ pub data Written { symbol: Symbol, source: Span }
 
 pub type Problem =
   | unexpected(text: Text)
+  | missing_symbol
   | missing_index
   | bad_index
   | missing_power
@@ -24,7 +25,6 @@ pub spec fn is_over_a_limit(mistake: Mistake) -> Bool { mistake.problem is :too_
 
 pub const generator_names: [Str] = [`\sigma`, "sigma", "σ", "s"]
 pub const identity_names: [Str] = ["e", "ε"]
-pub const separators: [Str] = [" ", "\t", "\r", "\u{a0}", "*", "·", "⋅", `\cdot`, `\,`]
 pub const spaces: [Str] = [" ", "\t", "\r", "\u{a0}", `\,`]
 pub const times_signs: [Str] = ["*", "·", "⋅", `\cdot`]
 pub const primes: [Str] = ["'", "’", "′"]
@@ -39,8 +39,10 @@ pub fn parse(line: Str) -> List<Written> {
   claim if fails mistake { meaning(line) is none or is_over_a_limit(mistake) }
 
   var reader = Reader { line }
-  reader.skip_separators()
+  reader.skip_spaces()
   _ = reader.eat("=")
+  reader.skip_spaces()
+  if reader.rest().is_empty() { fail reader.mistake_since(0, :missing_symbol) }
 
   // Books write 1 for the identity. Among other symbols, a 1 is more likely to be a slip.
   if reader.has_only("1") { return [] }
@@ -53,6 +55,7 @@ pub fn parse(line: Str) -> List<Written> {
 // The symbols that come before a line's first mistake, so that there's something to draw while a
 // word is half typed.
 pub fn readable_start(line: Str) -> List<Symbol> {
+  if line.is_empty() { return [] }
   written = parse(line) catch mistake { return readable_start(line[..mistake.source.start]) }
   written.map(it => it.symbol)
 }
@@ -107,12 +110,27 @@ fn Reader.product(edit self) -> List<Written> {
   loop {
     invariant meant == grammar.joined(symbols_of(word), grammar.product(@unread()))
 
-    @skip_separators()
-    if @rest().is_empty() or @rest().starts_with(")") { return word }
+    @skip_spaces()
+    if @is_at_an_end() { return word }
+    @skip_sign()
     start = @at
     word.append(@factor())
     if word.size > max_crossings { fail @mistake_since(start, :too_long) }
   }
+}
+
+fn Reader.is_at_an_end(self) -> Bool { @rest().is_empty() or @rest().starts_with(")") }
+
+// A sign of multiplication needs a factor after it. Several in a row are a book's "· · ·", which
+// stands for symbols that can't be guessed.
+fn Reader.skip_sign(edit self) {
+  claim if succeeds { @unread() == after_sign(old @unread()) }
+  claim if fails { grammar.factor(after_sign(old @unread())) is none }
+
+  start = @at
+  if not @eat_any(times_signs) { return }
+  @skip_spaces()
+  if @is_at_an_end() or @eat_any(times_signs) { fail @mistake_since(start, :missing_symbol) }
 }
 
 fn Reader.factor(edit self) -> List<Written> {
@@ -229,20 +247,19 @@ fn Reader.eat_any(edit self, texts: [Str]) -> Bool {
   false
 }
 
-fn Reader.skip_separators(edit self) {
-  claim @unread() == after_separators(old @unread())
+fn Reader.skip_spaces(edit self) {
+  claim @unread() == after_spaces(old @unread())
 
-  while @eat_any(separators) {
-    invariant after_separators(@unread()) == after_separators(old @unread())
+  while @eat_any(spaces) {
+    invariant after_spaces(@unread()) == after_spaces(old @unread())
   }
 }
 
-// Whether the rest of the line is just `text`, apart from separators.
+// Whether the rest of the line is just `text`, apart from spaces.
 fn Reader.has_only(self, text: Str) -> Bool {
   var ahead = copy self
-  ahead.skip_separators()
   if not ahead.eat(text) { return false }
-  ahead.skip_separators()
+  ahead.skip_spaces()
   ahead.rest().is_empty()
 }
 

@@ -52,6 +52,8 @@ test "a mistake is named and located" {
   expect complaint("s1 1") == (:unexpected("1"), "1")
   expect complaint("s1^2^3") == (:unexpected("^"), "^")
   expect complaint("s1)") == (:unexpected(")"), ")")
+  expect complaint("s1 · · · s5") == (:missing_symbol, "· ·")
+  expect complaint("(s1*) s2") == (:missing_symbol, "*")
   expect complaint("s1 s") == (:missing_index, "s")
   expect complaint("s0") == (:bad_index, "s0")
   expect complaint("s12") == (:bad_index, "s12")
@@ -63,6 +65,8 @@ test "a mistake is named and located" {
 test "the start of a half-typed word can be read" {
   expect typed(readable_start("s1 s2^2 s")) == "s1 s2 s2"
   expect typed(readable_start("s3 (s1 (s2 x")) == "s3"
+  expect typed(readable_start("s3 * x")) == "s3"
+  expect typed(readable_start(each("= x", "= *", `\,`, ""))) == "e"
 }
 
 test "a word has at most 300 symbols, however it's written" {

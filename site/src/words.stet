@@ -54,6 +54,7 @@ pub table Say                                  | text: Literal? {
 
   // Mistakes in a word.
   unexpected(text: Text)                       | `“{text}” doesn't belong here. Symbols look like s1, s2^-1 or (s1 s2)^3.`
+  missing_symbol                               | `Something is missing here. Write out every symbol, as in s1 s2 s3.`
   missing_index                                | `A symbol needs a number, as in s1.`
   bad_index(most: Int)                         | `Symbols go from s1 to s{most}.`
   missing_power                                | `A power is a whole number, as in s1^3 or s1^-1.`
@@ -141,6 +142,7 @@ pub fn name_of(kind: Kind) -> Text {
 pub fn explain(problem: Problem) -> Text {
   say(match problem {
     :unexpected(text) => :unexpected(text)
+    :missing_symbol => :missing_symbol
     :missing_index => :missing_index
     :bad_index => :bad_index(max_strands - 1)
     :missing_power => :missing_power
