@@ -49,3 +49,28 @@ test "a link that was cut short changes nothing, and says so" {
   expect tab.is_visible("That link is incomplete, so nothing was opened.")
   expect tab.value("Braid words") == "s1 s2"
 }
+
+// Whether the page shows `text`, or has it in a menu from which it can be opened.
+fn can_get_back(tab: BrowserTab, text: Str) -> Bool {
+  if tab.value("Braid words") == text { return true }
+  if not tab.is_visible("Earlier work") { return false }
+  tab.click("Earlier work")
+  tab.click(css("[role=menuitem]", showing: text))
+  tab.value("Braid words") == text
+}
+
+test "work that a link replaced is still there after a change of language" {
+  link = link_from(open_tab("/", browser: "teacher"))
+  open_with("s1 s5 s1").close()
+  tab = open_tab(link)
+  tab.click("Tiếng Việt")
+  tab.click("English")
+  expect can_get_back(tab, "s1 s5 s1")
+}
+
+test "a closed tab's work is still there after an older tab is reloaded" {
+  older = open_with("s1")
+  open_with("s2 s5 s2").close()
+  older.reload()
+  expect can_get_back(open_tab("/"), "s2 s5 s2")
+}
