@@ -1,4 +1,4 @@
-import test_tabs { BrowserTab, css, open_tab }
+import test_tabs { BrowserTab, css, open_tab, role }
 import ./reading { open_with }
 
 with test_tabs
@@ -73,4 +73,31 @@ test "a closed tab's work is still there after an older tab is reloaded" {
   open_with("s2 s5 s2").close()
   older.reload()
   expect can_get_back(open_tab("/"), "s2 s5 s2")
+}
+
+// Everything that can take the place of some work, in the editor or in the browser's storage.
+type Newcomer = example | link_here | link_in_new_tab | typing_in_new_tab | typing_in_older_tab
+
+test "whatever takes the place of someone's work, they can get it back on another day" {
+  set_time_limit(120s)
+  (newcomer, link) = (Newcomer.all[each(0..Newcomer.all.size)], "/#%7B%22text%22%3A%22s3%22%7D")
+  older = open_with("s4")
+  mine = open_with("s1 s5 s1")
+  match newcomer {
+    :example => {
+      mine.click("Examples")
+      mine.click(role(:menuitem, "Hopf link"))
+      mine.type("Braid words", "s3")
+    }
+    :link_here => mine.visit(link)
+    :link_in_new_tab => open_tab(link).close()
+    :typing_in_new_tab => open_with("s3").close()
+    :typing_in_older_tab => older.type("Braid words", "s3")
+  }
+
+  mine.close()
+  older.close()
+  tab = open_tab("/")
+  expect tab.value("Braid words") == "s3"
+  expect can_get_back(tab, "s1 s5 s1")
 }
