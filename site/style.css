@@ -23,6 +23,7 @@ body { background: var(--desk) }
 .top h1 { display: flex; align-items: center; gap: 0.625rem; margin: 0 auto 0 0; font-size: 1.375rem }
 .top img { width: 1.75rem }
 .menu-heading { margin: 0; padding: 0.5rem 0.5rem 0.125rem; color: var(--muted-foreground); font-size: 0.75rem }
+.sheet-caption { padding-block: 0.25rem; white-space: normal; overflow-wrap: anywhere }
 
 main {
   flex: 1;

@@ -113,6 +113,7 @@
   "site/src/words.Say.pass_through: Puzzle: pass a twist in 4 moves": "Câu đố: dời chỗ xoắn trong 4 bước",
   "site/src/words.Say.previous_line: Previous line": "Dòng trước",
   "site/src/words.Say.next_line: Next line": "Dòng sau",
+  "site/src/words.Say.earlier_work: Earlier work": "Bài đã làm",
   "site/src/words.Say.share: Copy link": "Chép link",
   "site/src/words.Say.copied: The link to this derivation is copied.": "Đã chép đường dẫn đến dãy biến đổi này.",
   "site/src/words.Say.not_copied: This browser wouldn't copy the link.": "Trình duyệt không cho chép đường dẫn.",

@@ -2,7 +2,8 @@
 // depth, and its numbers are exact.
 import ./braid { Index, Symbol }
 import ./notation {
-  generator_names, identity_names, lowered_digits, plain_digits, primes, raised_digits, spaces, times_signs,
+  generator_names, identity_names, lowered_digits, plain_digits, primes, raised_digits, spaces,
+  times_signs,
 }
 
 // Something that's at the start of a text, and the text that's left after it.

@@ -5,8 +5,10 @@ import router
 import storage
 import widgets/toasts
 import ./braid { StrandCount }
+import ./examples { Example }
 import ./joining
 import ./notebook { Draft }
+import ./shelf { Sheet, Shelf }
 import ./words { say }
 
 data Kept { text: Text, strands: StrandCount = 1, line: Int = 1, is_joined: Bool = false }
@@ -15,6 +17,14 @@ Kept is Json
 // A tab that's reloaded gets its own work back, and a new tab gets the latest from any.
 live in_this_tab = storage.slot("braids", Kept { text: "" }, area: :tab)
 live in_any_tab = storage.slot("braids", Kept { text: "" })
+
+// Those two hold one text each. This has the rest, from every tab.
+live on_shelf = storage.slot("braids.shelf", Shelf {})
+
+// The text that this tab last put on the shelf, if going on with it is to replace it there.
+var own_text: Text? = none
+
+pub live earlier_work = @on_shelf.value.sheets.filter(it => it.text != notebook.draft.text)
 
 live work = Kept {
   text: notebook.draft.text,
@@ -27,6 +37,22 @@ var has_started = false
 
 fn Kept.draft(self) -> Draft {
   Draft { text: @text, least_strands: @strands, caret_line: @line }
+}
+
+fn shelve() {
+  (sheet, revises) = (Sheet { text: @work.text, strands: @work.strands }, copy @own_text)
+  @own_text = none
+
+  // Neither is anyone's work, so whatever was there before stays on the shelf.
+  if sheet.text.is_blank() or Example.all.any(it => it.text() == sheet.text) { return }
+  if @on_shelf.change(it => it.put(sheet, revises)) { @own_text = sheet.text }
+}
+
+// Turns to other work, and leaves the present work on the shelf.
+pub fn open(draft: Draft) {
+  shelve()
+  @own_text = none
+  notebook.change_to(draft)
 }
 
 task restore {
@@ -44,6 +70,7 @@ task save {
 
   @in_this_tab.set(@work)
   @in_any_tab.set(@work)
+  shelve()
 }
 
 task open_link {
@@ -52,7 +79,7 @@ task open_link {
 
   if router.fragment().is_empty() { return }
   if json.try_decode<Kept>(router.fragment()) is some(shared) {
-    notebook.change_to(shared.draft())
+    open(shared.draft())
     joining.set_joined(shared.is_joined)
     toasts.show(say(:opened_link))
   } else {

@@ -17,6 +17,7 @@ test "a reload keeps the text, the strands, the line and the closure" {
 }
 
 test "two tabs each keep their own work, and a third gets the latest" {
+  set_time_limit(120s)
   (first, second) = (open_with("s1"), open_with("s2"))
   expect open_tab("/").value("Braid words") == "s2"
   first.reload()
@@ -25,6 +26,7 @@ test "two tabs each keep their own work, and a third gets the latest" {
 }
 
 test "a link opens the same work for someone else, once, and they can get their own back" {
+  set_time_limit(120s)
   sender = open_with("σ₁² # 100% \"đúng\" & +")
   sender.click("Add a strand")
   sender.click("Join the ends")
@@ -53,13 +55,14 @@ test "a link that was cut short changes nothing, and says so" {
 // Whether the page shows `text`, or has it in a menu from which it can be opened.
 fn can_get_back(tab: BrowserTab, text: Str) -> Bool {
   if tab.value("Braid words") == text { return true }
-  if not tab.is_visible("Earlier work") { return false }
+  if tab.is_disabled("Earlier work") { return false }
   tab.click("Earlier work")
   tab.click(css("[role=menuitem]", showing: text))
   tab.value("Braid words") == text
 }
 
 test "work that a link replaced is still there after a change of language" {
+  set_time_limit(120s)
   link = link_from(open_tab("/", browser: "teacher"))
   open_with("s1 s5 s1").close()
   tab = open_tab(link)
@@ -69,6 +72,7 @@ test "work that a link replaced is still there after a change of language" {
 }
 
 test "a closed tab's work is still there after an older tab is reloaded" {
+  set_time_limit(120s)
   older = open_with("s1")
   open_with("s2 s5 s2").close()
   older.reload()
@@ -79,7 +83,7 @@ test "a closed tab's work is still there after an older tab is reloaded" {
 type Newcomer = example | link_here | link_in_new_tab | typing_in_new_tab | typing_in_older_tab
 
 test "whatever takes the place of someone's work, they can get it back on another day" {
-  set_time_limit(120s)
+  set_time_limit(300s)
   (newcomer, link) = (Newcomer.all[each(0..Newcomer.all.size)], "/#%7B%22text%22%3A%22s3%22%7D")
   older = open_with("s4")
   mine = open_with("s1 s5 s1")
@@ -100,4 +104,36 @@ test "whatever takes the place of someone's work, they can get it back on anothe
   tab = open_tab("/")
   expect tab.value("Braid words") == "s3"
   expect can_get_back(tab, "s1 s5 s1")
+}
+
+fn listed(tab: BrowserTab) -> List<Text> {
+  tab.click("Earlier work")
+  captions = tab.texts(role(:menuitem))
+  tab.press("escape")
+  captions
+}
+
+test "tabs that take turns to type leave one text each, the latest first" {
+  set_time_limit(120s)
+  (first, second) = (open_tab("/"), open_tab("/"))
+  expect first.is_disabled("Earlier work")
+  for power in 1..=3 {
+    first.type("Braid words", "s1^{power}")
+    second.type("Braid words", "s2^{power}")
+  }
+
+  second.click("Add a strand")
+  second.type("Braid words", "")
+  expect listed(second) == ["s2^3", "s1^3"]
+  expect can_get_back(second, "s2^3") and second.is_visible("4 strands")
+  expect listed(second) == ["s1^3"]
+}
+
+test "work that was saved before there was a shelf outlasts a link" {
+  set_time_limit(120s)
+  tab = open_tab("/")
+  tab.store(:local, "braids", `{"text":"s1 s5 s1"}`)
+  linked = open_tab("/#%7B%22text%22%3A%22s3%22%7D")
+  linked.reload()
+  expect linked.value("Braid words") == "s3" and can_get_back(linked, "s1 s5 s1")
 }

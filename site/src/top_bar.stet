@@ -14,6 +14,7 @@ pub view TopBar() {
 
   <header class="top">
     <h1><img src="icon.svg" alt=""/>{say(:title)}</h1>
+    <EarlierWork/>
     <menus.Menu class="ghost">
       view label() { <Icon name={icons.shapes}/>{say(:examples)} }
       <ExampleGroup
@@ -45,6 +46,19 @@ view LanguageLink() {
   }
 }
 
+view EarlierWork() {
+  <menus.Menu class="ghost" disabled={keeping.earlier_work.is_empty()}>
+    view label() { <Icon name={icons.history}/>{say(:earlier_work)} }
+    for nth, sheet in keeping.earlier_work key nth {
+      <menus.MenuItem
+        on.click={keeping.open(Draft { text: sheet.text, least_strands: sheet.strands })}
+      >
+        <span class="sheet-caption">{sheet.caption()}</span>
+      </menus.MenuItem>
+    }
+  </menus.Menu>
+}
+
 view ExampleGroup(title: Str, examples: [Example]) {
   <div role="group" aria-label={title}>
     <p class="menu-heading" aria-hidden="true">{title}</p>
@@ -55,6 +69,6 @@ view ExampleGroup(title: Str, examples: [Example]) {
 }
 
 fn open(example: Example) {
-  notebook.change_to(Draft { text: example.text(), caret_line: example.opening_line() })
+  keeping.open(Draft { text: example.text(), caret_line: example.opening_line() })
   joining.set_joined(example.kind == :link)
 }

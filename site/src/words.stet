@@ -103,7 +103,8 @@ pub table Say                                  | text: Literal? {
   previous_line                                | `Previous line`
   next_line                                    | `Next line`
 
-  // Sharing.
+  // Keeping and sharing.
+  earlier_work                                 | `Earlier work`
   share                                        | `Copy link`
   copied                                       | `The link to this derivation is copied.`
   not_copied                                   | `This browser wouldn't copy the link.`
