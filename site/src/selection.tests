@@ -73,3 +73,10 @@ test "a selection doesn't carry over to another word" {
   tab.type("Braid words", "\ns2")
   expect lit(tab) == []
 }
+
+test "a selection that runs back onto the end of the line above keeps its symbols" {
+  tab = open_with("s1 s3\ns3 s1")
+  for key in ["shift+home", "shift+left"] { tab.press(key) }
+  wait(100ms)
+  expect tab.texts(css(".stage h2")) == ["Line 2"] and lit(tab) == [1, 2]
+}
