@@ -80,3 +80,20 @@ test "a selection that runs back onto the end of the line above keeps its symbol
   wait(100ms)
   expect tab.texts(css(".stage h2")) == ["Line 2"] and lit(tab) == [1, 2]
 }
+
+test "wherever selected text starts, the first line with a selected symbol is shown and lit" {
+  set_time_limit(120s)
+  lines = ["s1 s3 #", "", "#", "e", "x", "= s2 s4"]
+  text = lines.join("\n")
+  tab = open_with(text)
+  for start in reverse 0..text.size {
+    tab.press("shift+left")
+    wait(100ms)
+
+    // Every symbol here ends in a digit, and is selected as soon as that is.
+    selected = text[start..].split('\n').list().map(it => it.bytes.count(byte => byte.is_digit()))
+    first = selected.find_where(count => count > 0) else panic("the text ends in a symbol")
+    expect tab.texts(css(".stage h2")) == ["Line {lines.size - selected.size + first + 1}"]
+    expect tab.count(css(".glow")) == selected[first]
+  }
+}
