@@ -104,11 +104,12 @@ pub view Field(on.select: Span) {
   fn follow_caret() {
     field = document.active_element?.as<HTMLTextAreaElement>() else return
     before = String.slice(field.value, 0, field.selection_start)
-    @draft.caret_line = before.count("\n") + 1
-    on.select(Span {
-      start: before.size,
-      end: String.slice(field.value, 0, field.selection_end).size,
-    })
+    range = Span { start: before.size, end: String.slice(field.value, 0, field.selection_end).size }
+
+    // A drag often starts or ends on the line above the symbols that it's meant for.
+    selected = @derivation.lines.first_where(it => not it.symbols_in(range).is_empty())
+    @draft.caret_line = if selected is some(it) { it.number } else { before.count("\n") + 1 }
+    on.select(range)
   }
 
   <div on.mount={document.on_selectionchange(_ => follow_caret())}>
