@@ -97,3 +97,19 @@ test "wherever selected text starts, the first line with a selected symbol is sh
     expect tab.count(css(".glow")) == selected[first]
   }
 }
+
+test "symbols that are selected in the text can be rewritten by keyboard alone" {
+  tab = open_with("s1 s3")
+  tab.press("shift+home")
+  wait(100ms)
+
+  // Tab indents in the editor, unless it follows Escape.
+  tab.press("escape")
+  for _ in 0..30 {
+    if tab.count(css(".offer:focus")) == 0 { tab.press("tab") }
+  }
+
+  expect tab.count(css(".offer:focus")) == 1
+  tab.press("enter")
+  expect tab.value("Braid words") == "s1 s3\n= s3 s1"
+}
