@@ -113,3 +113,13 @@ test "symbols that are selected in the text can be rewritten by keyboard alone" 
   tab.press("enter")
   expect tab.value("Braid words") == "s1 s3\n= s3 s1"
 }
+
+test "an Escape that leaves a menu, the help sheet or the editor keeps the selection" {
+  place = each("Insert before", "Examples", "Help", "the editor")
+  tab = open_with("s1 s3")
+  tab.press("shift+home")
+  wait(100ms)
+  if place != "the editor" { tab.click(place) }
+  tab.press("escape")
+  expect lit(tab) == [1, 2]
+}
