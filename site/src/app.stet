@@ -11,7 +11,8 @@ import ./stage { Stage }
 const config = site.Config { base: "./", stylesheets: ["style.css", "picture.css"] }
 
 view Page() {
-  <div class="app" on.keydown.escape={selection.clear()}>
+  // In the editor, Escape is how the keyboard gets out, on its way to the rewrites.
+  <div class="app" on.keydown.escape={if not event.in_text_field { selection.clear() }}>
     <TopBar/>
     <main>
       <Editor/>
