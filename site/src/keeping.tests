@@ -1,4 +1,4 @@
-import test_tabs { BrowserTab, css, open_tab, role }
+import test_tabs { BrowserTab, css, open_tab, role, wait }
 import ./reading { open_with }
 
 with test_tabs
@@ -136,4 +136,16 @@ test "work that was saved before there was a shelf outlasts a link" {
   linked = open_tab("/#%7B%22text%22%3A%22s3%22%7D")
   linked.reload()
   expect linked.value("Braid words") == "s3" and can_get_back(linked, "s1 s5 s1")
+}
+
+fn open_link_to(text: Str) -> BrowserTab {
+  open_tab("/#{json.encode(Kept { text }).percent_encode()}")
+}
+
+test "a link that was written on Windows lights the symbol that's selected" {
+  tab = open_link_to("s1\r\ns1\r\ns1\r\ns1 s2 s3 s4")
+  tab.press_in("Braid words", "ctrl+end")
+  tab.press("shift+left")
+  wait(100ms)
+  expect tab.texts(css(".symbol[aria-pressed=true]")) == ["σ₄"]
 }
