@@ -149,3 +149,14 @@ test "a link that was written on Windows lights the symbol that's selected" {
   wait(100ms)
   expect tab.texts(css(".symbol[aria-pressed=true]")) == ["σ₄"]
 }
+
+test "however a link ends its lines, those that are checked are those in the editor" {
+  end = each("\r", "\r\n", "\n\r", "\r\r\n", "\n")
+  tab = open_link_to("s1 s3 # start{end}s3 s1{end}s2")
+  (shown, checked) = (tab.value("Braid words"), tab.texts(css(".line")))
+  expect json.decode<Kept>(tab.stored(:tab, "braids") else "").text == shown
+
+  tab.type("Braid words", "")
+  tab.type("Braid words", shown)
+  expect tab.texts(css(".line")) == checked and checked.size == 3
+}
