@@ -36,7 +36,9 @@ live work = Kept {
 var has_started = false
 
 fn Kept.draft(self) -> Draft {
-  Draft { text: @text, least_strands: @strands, caret_line: @line }
+  // The editor would show either as "\n", and its positions have to match the text.
+  text = @text.replace("\r\n", "\n").replace("\r", "\n")
+  Draft { text, least_strands: @strands, caret_line: @line }
 }
 
 fn shelve() {
