@@ -107,8 +107,8 @@ pub view Field(on.select: Span) {
     range = Span { start: before.size, end: String.slice(field.value, 0, field.selection_end).size }
 
     // A drag often starts or ends on the line above the symbols that it's meant for.
-    selected = @derivation.lines.first_where(it => not it.symbols_in(range).is_empty())
-    @draft.caret_line = if selected is some(it) { it.number } else { before.count("\n") + 1 }
+    selected = @derivation.lines.first_where(it => not it.symbols_in(range).is_empty())?.number
+    @draft.caret_line = selected else (before.count("\n") + 1)
     on.select(range)
   }
 
