@@ -52,6 +52,13 @@ test "spare strands can be added and removed, but not those that a word needs" {
   expect tab.is_disabled("Add a strand")
 }
 
+test "all the lines share the strands that their expanded symbols need" {
+  tab = open_with("s1^2 s2^0")
+  expect tab.is_visible("2 strands")
+  tab.type("Braid words", "s3\ns1^2 s2^0")
+  expect tab.name_of(css(".picture")) == "A braid of 4 strands with 2 crossings"
+}
+
 test "the arrows step through the lines, and skip blank ones" {
   tab = open_with("s1\n\ns2")
   expect tab.is_disabled("Next line")
