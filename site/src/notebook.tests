@@ -1,3 +1,4 @@
+import random
 import test_tabs { BrowserTab, css }
 import ./reading { open_with }
 
@@ -56,4 +57,107 @@ test "typing over several lines is a step by itself" {
   key_in(tab, "e")
   expect text_after(tab, "Undo") == "s1 s3\ns3 s1"
   expect text_after(tab, "Undo") == "s1 s3"
+}
+
+type Stroke =
+  | letter
+  | enter
+  | backspace
+  | delete
+  | paste
+  | left
+  | right
+  | top
+  | bottom
+  | select_left
+  | select_all
+  | leave
+
+// A plain editor, which remembers its text at the start of each step.
+data Model { text: Text, anchor: Int, caret: Int, starts: List<Text>, last_line: Int? = none }
+
+fn Model.line_at(self, at: Int) -> Int { @text[..at].count("\n") }
+
+fn Model.move_to(edit self, at: Int) { (@anchor, @caret) = (at, at) }
+
+fn Model.put(edit self, text: Str, stroke: Stroke) {
+  var from = min(@anchor, @caret), to = max(@anchor, @caret)
+  here = @line_at(from)
+  is_alone = stroke == :paste or here != @line_at(to)
+  if from == to and stroke == :backspace { from = max(from - 1, 0) }
+  if from == to and stroke == :delete { to = min(to + 1, @text.size) }
+
+  changed = "{@text[..from]}{text}{@text[to..]}"
+  if changed != @text {
+    if is_alone or stroke == :enter or here != @last_line { @begin_step() }
+    @last_line = if is_alone or @line_at(from) < here { none } else { here + text.count("\n") }
+  }
+
+  @text = changed
+  @move_to(from + text.size)
+}
+
+// A step that left the text as it was has nothing to take back.
+fn Model.begin_step(edit self) {
+  if @starts.last() != @text { @starts.push(@text) }
+}
+
+fn Model.strike(edit self, stroke: Stroke, text: Str) {
+  (from, to) = (min(@anchor, @caret), max(@anchor, @caret))
+  match stroke {
+    :letter | :paste => @put(text, stroke)
+    :enter => @put("\n", stroke)
+    :backspace | :delete => @put("", stroke)
+    :left => @move_to(if from < to { from } else { max(from - 1, 0) })
+    :right => @move_to(if from < to { to } else { min(to + 1, @text.size) })
+    :top => @move_to(0)
+    :bottom => @move_to(@text.size)
+    :select_left => @caret = max(@caret - 1, 0)
+    :select_all => (@anchor, @caret) = (0, @text.size)
+    :leave => {
+      @last_line = none
+      @move_to(@text.size)
+    }
+  }
+}
+
+fn strike(tab: BrowserTab, stroke: Stroke, text: Str) {
+  match stroke {
+    :letter => tab.press(text)
+    :enter | :backspace | :delete | :left | :right => tab.press(stroke.name)
+    :paste => tab.paste("Braid words", text)
+    :top => tab.press("ctrl+home")
+    :bottom => tab.press("ctrl+end")
+    :select_left => tab.press("shift+left")
+    :select_all => tab.press("ctrl+a")
+    :leave => {
+      tab.click(css("h1"))
+      tab.press_in("Braid words", "ctrl+end")
+    }
+  }
+}
+
+test "whatever is typed, Undo goes back a step at a time, and Redo retraces the steps" {
+  set_time_limit(120s)
+  var rng = random.new(each(0..6))
+  tab = start_with("s1\ns2\ns3")
+  var model = Model { text: "s1\ns2\ns3", anchor: 8, caret: 8, starts: [] }
+
+  // Most strokes are letters, so that a step often has several.
+  strokes = Stroke.all + List.filled(8, Stroke.letter) + [:enter, :enter, :backspace, :select_left]
+  for count in 0..70 {
+    stroke = strokes[rng.below(strokes.size)]
+    text = if stroke == :paste { ["e", "s4\ns5"][rng.below(2)] } else { "{count % 10}" }
+    strike(tab, stroke, text)
+    model.strike(stroke, text)
+    expect tab.value("Braid words") == model.text
+  }
+
+  model.begin_step()
+  for text in reverse model.starts[..model.starts.size - 1] {
+    expect text_after(tab, "Undo") == text
+  }
+
+  for text in model.starts[1..] { expect text_after(tab, "Redo") == text }
+  expect tab.is_disabled("Redo")
 }
