@@ -97,6 +97,10 @@ test "rewrites and typing can be undone and redone" {
   expect tab.is_disabled("Redo")
   tab.click("Undo")
   expect tab.value("Braid words") == "s1 s3"
+
+  // The first key replaced all the lines of the opening example, so it's a step by itself.
+  tab.click("Undo")
+  expect tab.value("Braid words") == "s"
   tab.click("Undo")
   expect tab.value("Braid words").contains("full twist") and tab.is_disabled("Undo")
 }

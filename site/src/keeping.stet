@@ -7,7 +7,8 @@ import widgets/toasts
 import ./braid { StrandCount }
 import ./examples { Example }
 import ./joining
-import ./notebook { Draft }
+import ./journal { Draft }
+import ./notebook
 import ./shelf { Sheet, Shelf }
 import ./words { say }
 

@@ -1,24 +1,18 @@
 // The derivation that's being written, and the line of it that's on show.
 import browser
 import extra/code_view
-import extra/undo { History }
 import ./braid { StrandCount, Symbol, max_strands, strands_needed }
 import ./derivation { Derivation, Line }
 import ./examples { Example }
+import ./journal { Draft, Edit, Journal }
 import ./notation { Span }
 import ./words { say }
 import ./weave { Weave }
 
 const first_example = Example.full_twist
 
-// There are more strands than `least_strands` if the words need them.
-pub data Draft { text: Text, least_strands: StrandCount = 1, caret_line: Int = 1 }
-
 pub var draft = Draft { text: first_example.text(), caret_line: first_example.opening_line() }
-var history = History<Draft>.new()
-
-// The draft as the history last saw it. Whatever has been typed since then is one step to undo.
-var settled = @draft
+var history = Journal(@draft)
 
 pub live derivation = Derivation(@draft.text)
 pub live position = @derivation.position_near(@draft.caret_line)
@@ -40,38 +34,21 @@ live marks = @derivation.lines.filter_map(line => {
   code_view.Mark { line: line.number, start: mistake.source.start, end: mistake.source.end }
 })
 
-live has_typing = @draft.text != @settled.text
-pub live can_undo = @has_typing or @history.can_undo()
-pub live can_redo = not @has_typing and @history.can_redo()
+pub live can_undo = @history.can_undo(@draft)
+pub live can_redo = @history.can_redo(@draft)
 
-fn settle() {
-  if @has_typing { @history.record(@settled) }
-  @settled = @draft
-}
-
+// There's then nothing to undo or redo.
 pub fn start_from(first: Draft) {
   @draft = first
-  @settled = first
+  @history = Journal(first)
 }
 
 // Replaces the draft, as one step that can be undone.
-pub fn change_to(next: Draft) {
-  settle()
-  @history.change(edit @draft, it => it = copy next)
-  @settled = @draft
-}
+pub fn change_to(next: Draft) { @history.change(edit @draft, next) }
 
-pub fn undo() {
-  settle()
-  @history.undo(edit @draft)
-  @settled = @draft
-}
+pub fn undo() { @history.undo(edit @draft) }
 
-pub fn redo() {
-  settle()
-  @history.redo(edit @draft)
-  @settled = @draft
-}
+pub fn redo() { @history.redo(edit @draft) }
 
 // Goes on to `next` from the line on show, and writes it there unless it's already the next line.
 pub fn continue_with(next: List<Symbol>) {
@@ -98,9 +75,37 @@ pub fn remove_strand() {
   @draft.least_strands = if @strands - 1 > @fewest_strands { @strands - 1 } else { 1 }
 }
 
+// These are the browser's names for the edits that aren't typed: a paste, a drop, or its own undo.
+fn is_typed(input_type: Str) -> Bool {
+  not input_type.starts_with("insertFrom") and not input_type.starts_with("history")
+}
+
+fn line_at(field: HTMLTextAreaElement, position: Int) -> Int {
+  String.slice(field.value, 0, position).count("\n") + 1
+}
+
 // This is here, and not with the other views, since only this file can tie a field to `draft`.
 // `on.select` gets the part of the text that's selected, which is empty for a plain caret.
 pub view Field(on.select: Span) {
+  var selected_lines = (1, 1)
+
+  fn note_selection() {
+    field = document.active_element?.as<HTMLTextAreaElement>() else return
+    @selected_lines = (line_at(field, field.selection_start), line_at(field, field.selection_end))
+  }
+
+  fn note_edit(input: Event) {
+    field = input.target?.as<HTMLTextAreaElement>() else return
+    change = Edit {
+      selected: @selected_lines,
+      caret_line: line_at(field, field.selection_end),
+      is_typed: is_typed(input.as<InputEvent>()?.input_type else ""),
+    }
+
+    @history.note(change, @draft)
+    follow_caret()
+  }
+
   fn follow_caret() {
     field = document.active_element?.as<HTMLTextAreaElement>() else return
     before = String.slice(field.value, 0, field.selection_start)
@@ -112,15 +117,23 @@ pub view Field(on.select: Span) {
     on.select(range)
   }
 
-  <div on.mount={document.on_selectionchange(_ => follow_caret())}>
+  fn listen(element: HTMLElement) {
+    document.on_selectionchange(_ => follow_caret())
+    element.on_beforeinput(_ => note_selection())
+
+    // The field makes the edits for Enter and Tab itself, and those have no beforeinput.
+    element.on_keydown(_ => note_selection(), capture: true)
+    element.on_input(input => note_edit(input))
+  }
+
+  <div on.mount={listen(element)}>
     <code_view.CodeField
       aria-label={say(:editor)}
       aria-describedby="editor-hint"
       value={edit @draft.text}
       marks={@marks}
-      on.input={follow_caret()}
       on.pointerup={follow_caret()}
-      on.blur={settle()}
+      on.blur={@history.settle(@draft)}
     />
   </div>
 }

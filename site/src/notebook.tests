@@ -59,6 +59,24 @@ test "typing over several lines is a step by itself" {
   expect text_after(tab, "Undo") == "s1 s3"
 }
 
+test "Enter is one step with the indent that it keeps, and so is Tab on several lines" {
+  tab = start_with("  s1")
+  key_in(tab, "\ns2")
+  for key in ["ctrl+a", "tab"] { tab.press(key) }
+  expect tab.value("Braid words") == "    s1\n    s2"
+  expect text_after(tab, "Undo") == "  s1\n  s2"
+  expect text_after(tab, "Undo") == "  s1"
+}
+
+test "a link that opens while the editor has the focus ends the step of typing" {
+  tab = start_with("s1")
+  key_in(tab, " s2")
+  tab.visit("/#%7B%22text%22%3A%22s3%22%7D")
+  tab.press_in("Braid words", "ctrl+end")
+  key_in(tab, " s4")
+  for text in ["s3", "s1 s2", "s1"] { expect text_after(tab, "Undo") == text }
+}
+
 type Stroke =
   | letter
   | enter

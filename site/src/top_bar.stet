@@ -5,8 +5,8 @@ import widgets/menus
 import ./examples { Example }
 import ./help { Help }
 import ./joining
+import ./journal { Draft }
 import ./keeping
-import ./notebook { Draft }
 import ./words { say }
 
 pub view TopBar() {
