@@ -2,6 +2,10 @@
 import extra/undo { History }
 import ./braid { StrandCount }
 
+part proofs/journal
+
+const max_steps = 1000
+
 // There are more strands than `least_strands` if the words need them.
 pub data Draft { text: Text, least_strands: StrandCount = 1, caret_line: Int = 1 }
 
@@ -19,9 +23,14 @@ pub type Journal {
   // The line in which typing would go on with that step.
   open_line: Int? = none,
 }
+  claim @history.max_steps == max_steps
 
 pub fn Journal.new(first: Draft) -> Journal {
-  Journal { history: History<Draft>.new(), settled: first, last_text: first.text }
+  Journal {
+    history: History<Draft>.new(max_steps: max_steps),
+    settled: first,
+    last_text: first.text,
+  }
 }
 
 pub fn Journal.can_undo(self, draft: Draft) -> Bool {
