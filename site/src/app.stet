@@ -1,8 +1,10 @@
 import site
+import widgets/dialog
 import widgets/toasts
 import ./bench { Bench }
 import ./editor { Editor }
 import ./facts { Facts }
+import ./keeping
 import ./selection
 import ./steps { Steps }
 import ./top_bar { TopBar }
@@ -10,17 +12,21 @@ import ./stage { Stage }
 
 const config = site.Config { base: "./", stylesheets: ["style.css", "picture.css"] }
 
+claim before keeping.forget() { dialog.confirm returned true }
+
 view Page() {
   // In the editor, Escape is how the keyboard gets out, on its way to the rewrites.
   <div class="app" on.keydown.escape={if not event.in_text_field { selection.clear() }}>
     <TopBar/>
-    <main>
+    // An editor that stayed would give forgotten work back to the browser's own Ctrl+Z.
+    <main key={keeping.fresh_starts}>
       <Editor/>
       <Stage/>
       <Bench/>
       <Facts/>
       <Steps/>
     </main>
+    <dialog.ConfirmDialog/>
     <toasts.ToastList/>
   </div>
 }

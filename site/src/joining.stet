@@ -31,6 +31,13 @@ pub live inks: List<Int> = if @is_joined {
 
 pub fn set_joined(is_wanted: Bool) { @is_joined = is_wanted }
 
+// The braid is straight at once, as on a first visit.
+pub fn reset() {
+  @is_joined = false
+  @progress = 0.0
+  @chosen_pair = none
+}
+
 pub fn toggle_spotlight(pair: Linking) {
   @chosen_pair = if @spotlight == pair { none } else { (pair.first, pair.second) }
 }

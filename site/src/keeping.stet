@@ -1,14 +1,17 @@
 // Keeps the work in the browser, and passes it to others in a link.
 import browser
 import json { Json }
+import page
 import router
 import storage
+import widgets/dialog
 import widgets/toasts
 import ./braid { StrandCount }
 import ./examples { Example }
 import ./joining
 import ./journal { Draft }
 import ./notebook
+import ./selection
 import ./shelf { Sheet, Shelf }
 import ./words { say }
 
@@ -36,6 +39,9 @@ live work = Kept {
 
 var has_started = false
 
+// This goes up when the page starts over without a reload, so that its views can do the same.
+pub var fresh_starts = 0
+
 fn Kept.draft(self) -> Draft {
   // The editor would show either as "\n", and its positions have to match the text.
   text = @text.replace("\r\n", "\n").replace("\r", "\n")
@@ -56,6 +62,40 @@ pub fn open(draft: Draft) {
   shelve()
   @own_text = none
   notebook.change_to(draft)
+}
+
+pub action ask_to_forget() {
+  skip if running
+
+  is_agreed = await dialog.confirm(
+    say(:forget_question),
+    detail: say(:forget_detail),
+    accept: say(:forget_accept),
+    decline: say(:forget_decline),
+    is_destructive: true,
+  )
+
+  if is_agreed { forget() }
+}
+
+pub fn forget() {
+  // Beside its own key, a slot may leave a copy of what it couldn't read, as in "braids.unread".
+  // Other keys may belong to other pages on the same host.
+  for area in [page.StorageArea.local, :tab] {
+    for key in Storage.keys(area) {
+      if key.cut('.').0 == "braids" { _ = Storage.set(area, key, none) }
+    }
+  }
+
+  start_over()
+}
+
+fn start_over() {
+  @own_text = none
+  notebook.start_from(notebook.first_draft())
+  joining.reset()
+  selection.clear()
+  @fresh_starts += 1
 }
 
 task restore {

@@ -1,4 +1,4 @@
-import test_tabs { BrowserTab, css, open_tab, role, wait }
+import test_tabs { BrowserTab, TabStorageArea, css, open_blank_tab, open_tab, role, wait }
 import ./reading { open_with }
 
 with test_tabs
@@ -55,7 +55,6 @@ test "a link that was cut short changes nothing, and says so" {
 // Whether the page shows `text`, or has it in a menu from which it can be opened.
 fn can_get_back(tab: BrowserTab, text: Str) -> Bool {
   if tab.value("Braid words") == text { return true }
-  if tab.is_disabled("Earlier work") { return false }
   tab.click("Earlier work")
   tab.click(css("[role=menuitem]", showing: text))
   tab.value("Braid words") == text
@@ -106,9 +105,9 @@ test "whatever takes the place of someone's work, they can get it back on anothe
   expect can_get_back(tab, "s1 s5 s1")
 }
 
-fn listed(tab: BrowserTab) -> List<Text> {
-  tab.click("Earlier work")
-  captions = tab.texts(role(:menuitem))
+fn listed(tab: BrowserTab, menu: Str = "Earlier work") -> List<Text> {
+  tab.click(menu)
+  captions = tab.texts(css(".sheet-caption"))
   tab.press("escape")
   captions
 }
@@ -116,7 +115,7 @@ fn listed(tab: BrowserTab) -> List<Text> {
 test "tabs that take turns to type leave one text each, the latest first" {
   set_time_limit(120s)
   (first, second) = (open_tab("/"), open_tab("/"))
-  expect first.is_disabled("Earlier work")
+  expect listed(first) == []
   for power in 1..=3 {
     first.type("Braid words", "s1^{power}")
     second.type("Braid words", "s2^{power}")
@@ -159,4 +158,100 @@ test "however a link ends its lines, those that are checked are those in the edi
   tab.type("Braid words", "")
   tab.type("Braid words", shown)
   expect tab.texts(css(".line")) == checked and checked.size == 3
+}
+
+const full_twist = "(s1 s2)^3\n= s1 s2 s1 s1 s2 s1\n= (s1 s2 s1)^2"
+
+fn ask_to_forget_in(tab: BrowserTab) {
+  tab.click("Earlier work")
+  tab.click(role(:menuitem, "Forget my work"))
+}
+
+fn forget_in(tab: BrowserTab) {
+  ask_to_forget_in(tab)
+  tab.click("Forget it all")
+}
+
+fn expect_first_visit(tab: BrowserTab) {
+  expect tab.value("Braid words") == "# A full twist is two half twists\n{full_twist}"
+  expect tab.is_disabled("Undo") and tab.is_disabled("Redo") and listed(tab) == []
+}
+
+fn all_stored(tab: BrowserTab) -> Text {
+  areas: List<TabStorageArea> = [:local, :session, :device, :tab, :unsent]
+  areas.flat_map(area => tab.stored_keys(area).filter_map(key => tab.stored(area, key))).join(" ")
+}
+
+test "work is forgotten only if the student agrees, and then stays forgotten" {
+  set_time_limit(120s)
+  tab = open_with("s1^5")
+  tab.click("Examples")
+  tab.click(role(:menuitem, "Hopf link"))
+  tab.type("Braid words", "s1^7")
+  stored = all_stored(tab)
+  expect stored.contains("s1^5") and stored.contains("s1^7")
+
+  ask_to_forget_in(tab)
+  expect tab.has_text(css("dialog"), "This can't be undone. Another tab that's open keeps")
+  tab.click("Cancel")
+  expect tab.value("Braid words") == "s1^7" and listed(tab) == ["s1^5"]
+  expect all_stored(tab) == stored and tab.is_enabled("Undo")
+
+  forget_in(tab)
+  expect_first_visit(tab)
+  expect not all_stored(tab).contains("s1^")
+  tab.reload()
+  expect_first_visit(tab)
+  expect_first_visit(open_tab("/"))
+  tab.click("Tiếng Việt")
+  expect tab.value("Các từ bện").ends_with(full_twist) and listed(tab, menu: "Bài đã làm") == []
+  expect tab.is_disabled("Hoàn tác") and tab.is_disabled("Làm lại")
+}
+
+test "work can be forgotten before there's any earlier work" {
+  set_time_limit(120s)
+  tab = open_with("s1^5")
+  expect listed(tab) == []
+  forget_in(tab)
+  expect_first_visit(open_tab("/"))
+}
+
+test "once work is forgotten the page is as on a first visit, and no key brings it back" {
+  set_time_limit(120s)
+  tab = open_tab("/")
+  (screen, drawing) = (tab.screen(), tab.bounding_box(css(".picture")))
+  tab.type("Braid words", "(s1 s2)^3\ns1^5")
+  for button in ["Undo", "Add a strand", "σ₁ at 1", "Join the ends", "Zoom in"] {
+    tab.click(button)
+  }
+
+  forget_in(tab)
+  expect tab.screen() == screen and tab.bounding_box(css(".picture")) == drawing
+  for key in ["ctrl+z", "ctrl+z", "ctrl+shift+z", "ctrl+y"] {
+    tab.press_in("Braid words", key)
+    expect_first_visit(tab)
+  }
+}
+
+test "copies of what couldn't be read are forgotten too, and other pages' keys are left" {
+  set_time_limit(120s)
+  tab = open_blank_tab()
+  for key in ["braids", "braids.shelf"] { tab.store(:local, key, `{"text":"s1^5`) }
+  tab.store(:tab, "braids", `{"text":"s1^6","newer":"s1^7"}`)
+  tab.store(:local, "braidsmith", "kept")
+  tab.visit("/")
+  expect tab.stored_keys(:local).has("braids.unread")
+  forget_in(tab)
+  tab.type("Braid words", "s2")
+  expect not all_stored(tab).contains("s1^") and tab.stored(:local, "braidsmith") == "kept"
+}
+
+test "another tab that's open keeps what's in its editor, and saves nothing else again" {
+  set_time_limit(120s)
+  (other, tab) = (open_with("s2^3"), open_with("s1^5"))
+  expect listed(other) == ["s1^5"]
+  forget_in(tab)
+  expect other.value("Braid words") == "s2^3" and listed(other) == []
+  other.reload()
+  expect other.value("Braid words") == "s2^3" and not all_stored(other).contains("s1^5")
 }

@@ -11,7 +11,11 @@ import ./weave { Weave }
 
 const first_example = Example.full_twist
 
-pub var draft = Draft { text: first_example.text(), caret_line: first_example.opening_line() }
+pub fn first_draft() -> Draft {
+  Draft { text: first_example.text(), caret_line: first_example.opening_line() }
+}
+
+pub var draft = first_draft()
 var history = Journal(@draft)
 
 pub live derivation = Derivation(@draft.text)

@@ -47,7 +47,7 @@ view LanguageLink() {
 }
 
 view EarlierWork() {
-  <menus.Menu class="ghost" disabled={keeping.earlier_work.is_empty()}>
+  <menus.Menu class="ghost">
     view label() { <Icon name={icons.history}/>{say(:earlier_work)} }
     for nth, sheet in keeping.earlier_work key nth {
       <menus.MenuItem
@@ -56,6 +56,10 @@ view EarlierWork() {
         <span class="sheet-caption">{sheet.caption()}</span>
       </menus.MenuItem>
     }
+    if not keeping.earlier_work.is_empty() { <hr/> }
+    <menus.MenuItem on.click={keeping.ask_to_forget()}>
+      <Icon name={icons.eraser}/>{say(:forget)}
+    </menus.MenuItem>
   </menus.Menu>
 }
 

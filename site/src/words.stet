@@ -110,6 +110,11 @@ pub table Say                                  | text: Literal? {
   not_copied                                   | `This browser wouldn't copy the link.`
   opened_link                                  | `Opened the link's derivation. Undo brings back your own.`
   broken_link                                  | `That link is incomplete, so nothing was opened.`
+  forget                                       | `Forget my work`
+  forget_question                              | `Forget all your work in this browser?`
+  forget_detail                                | `The present text and all earlier work will be erased. This can't be undone. Another tab that's open keeps what's in its own editor, and may save that again.`
+  forget_accept                                | `Forget it all`
+  forget_decline                               | `Cancel`
 
   // The help sheet.
   help                                         | `Help`

@@ -75,3 +75,15 @@ test "each count is in its own place in the sentence" {
   tab.type("Các từ bện", "s1^3")
   expect tab.texts(css(".facts h2")) == ["Một vòng: một nút"]
 }
+
+test "the question before forgetting gives both warnings, and each answer does as it says" {
+  (answer, is_kept) = each(("Hủy", true), ("Xóa hết", false))
+  tab = open_in_vietnamese("s1^5")
+  tab.click("Bài đã làm")
+  tab.click("Xóa bài của tôi")
+
+  // "This can't be undone. Another tab that's open still keeps what's in its editor."
+  expect tab.has_text(css("dialog"), "Việc này không thể hoàn tác. Một thẻ khác đang mở vẫn giữ")
+  tab.click(answer)
+  expect (tab.value("Các từ bện") == "s1^5") == is_kept
+}
