@@ -25,6 +25,11 @@ live in_any_tab = storage.slot("braids", Kept { text: "" })
 // Those two hold one text each. This has the rest, from every tab.
 live on_shelf = storage.slot("braids.shelf", Shelf {})
 
+// A tab that's closed, or has gone on to another page, has work that no other tab can erase. So it
+// compares these when it comes back, to learn whether that work was forgotten meanwhile.
+live times_forgotten = storage.slot("braids-forgotten", 0)
+live times_heard = storage.slot("braids-forgotten", 0, area: :tab)
+
 // The text that this tab last put on the shelf, if going on with it is to replace it there.
 var own_text: Text? = none
 
@@ -87,6 +92,7 @@ pub fn forget() {
     }
   }
 
+  @times_forgotten.change(it => it += 1)
   start_over()
 }
 
@@ -98,13 +104,38 @@ fn start_over() {
   @fresh_starts += 1
 }
 
-task restore {
-  if (@in_this_tab.found else @in_any_tab.found) is some(kept) {
-    notebook.start_from(kept.draft())
-    joining.set_joined(kept.is_joined)
-  }
+fn resume(found: Kept?) {
+  kept = found else return
+  notebook.start_from(kept.draft())
+  joining.set_joined(kept.is_joined)
+}
 
+task restore {
+  own = if @times_heard.value == @times_forgotten.value { @in_this_tab.found } else { none }
+  resume(own else @in_any_tab.found)
   @has_started = true
+}
+
+task hear_forgetting {
+  run while @has_started
+  restart on @times_forgotten.value
+
+  @times_heard.set(@times_forgotten.value)
+}
+
+// The browser's Back may wake the page just as it was left, without loading it again.
+task come_back {
+  loop {
+    await Window.wait_for(["pagehide"])
+    times = @times_forgotten.value
+    await Window.wait_for(["pageshow"])
+    @times_forgotten.read_again()
+    if @times_forgotten.value == times { continue }
+
+    start_over()
+    @in_any_tab.read_again()
+    resume(@in_any_tab.found)
+  }
 }
 
 task save {

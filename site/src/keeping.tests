@@ -255,3 +255,27 @@ test "another tab that's open keeps what's in its editor, and saves nothing else
   other.reload()
   expect other.value("Braid words") == "s2^3" and not all_stored(other).contains("s1^5")
 }
+
+test "a closed tab that's reopened has its own work, unless that has been forgotten since" {
+  set_time_limit(120s)
+  is_forgotten = each(false, true)
+  tab = open_with("s2")
+  if is_forgotten { forget_in(tab) }
+
+  // A browser gives a reopened tab what it had stored.
+  reopened = open_blank_tab()
+  reopened.store(:tab, "braids", `{"text":"s1^5"}`)
+  reopened.visit("/")
+  if is_forgotten { expect_first_visit(reopened) }
+  expect (reopened.value("Braid words") == "s1^5") == not is_forgotten
+  expect all_stored(reopened).contains("s1^5") == not is_forgotten
+}
+
+test "Back doesn't bring back work that was forgotten in the other language" {
+  set_time_limit(120s)
+  tab = open_with("s1^5")
+  for target in ["Tiếng Việt", "Bài đã làm", "Xóa bài của tôi", "Xóa hết"] { tab.click(target) }
+  tab.back()
+  expect tab.value(css("textarea")).ends_with(full_twist)
+  expect not all_stored(tab).contains("s1^5")
+}
