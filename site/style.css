@@ -56,6 +56,10 @@ main {
 /* The editor */
 
 .editor { grid-area: editor; --code-min-height: 9.5rem; --code-max-height: 9.5rem }
+.near-verdict { min-height: 1.75rem }
+.near-verdict .step { padding: 0 }
+.near-verdict p { min-width: 0 }
+.near-verdict .math { max-width: 100%; overflow-x: clip; text-overflow: ellipsis; white-space: nowrap }
 
 /* The stage */
 

@@ -2,6 +2,7 @@
 import icons { Icon }
 import ./notebook
 import ./selection
+import ./steps { NearVerdict }
 import ./words { say }
 
 pub view Editor() {
@@ -26,6 +27,7 @@ pub view Editor() {
       </button>
     </header>
     <notebook.Field on.select={selection.select_text(value)}/>
+    <NearVerdict/>
     <p id="editor-hint" class="hint">{say(:editor_hint)}</p>
   </section>
 }

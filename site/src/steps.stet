@@ -7,6 +7,9 @@ import ./search { bridge }
 import ./spelling { printed }
 import ./words { explain, name_of, say }
 
+// As in style.css, which puts the derivation last on a screen that's any narrower.
+fn is_wide() -> Bool { Window.matches_media("(min-width: 60rem)") }
+
 pub view Steps() {
   live lines = notebook.derivation.lines
 
@@ -14,7 +17,7 @@ pub view Steps() {
   task keep_the_line_in_view {
     restart on notebook.line?.number
     line = notebook.line else return
-    if Window.matches_media("(min-width: 60rem)") { Window.scroll_into_view("line-{line.number}") }
+    if is_wide() { Window.scroll_into_view("line-{line.number}") }
   }
 
   <section class="derivation panel" aria-label={say(:derivation)}>
@@ -31,6 +34,31 @@ pub view Steps() {
     </ol>
     <Conclusion/>
   </section>
+}
+
+// The verdict on the line on show, for a screen on which the derivation is out of sight.
+pub view NearVerdict() {
+  var is_needed = not is_wide()
+
+  task follow_the_window {
+    loop {
+      await Window.wait_for(["resize"])
+      @is_needed = not is_wide()
+    }
+  }
+
+  if not @is_needed { return }
+
+  line = notebook.line else return
+  step = notebook.position - 1
+
+  <div class="near-verdict">
+    if line.reading is :mistake(mistake) {
+      <p class="mistake">{explain(mistake.problem)}</p>
+    } else if notebook.derivation.verdicts.get(step) is some(verdict) {
+      <Step verdict={verdict} before={notebook.derivation.lines[step]} after={line}/>
+    }
+  </div>
 }
 
 view LineButton(line: Line, is_current: Bool) {

@@ -1,4 +1,4 @@
-import test_tabs { css }
+import test_tabs { BrowserTab, css, wait }
 import ./reading { crossings_drawn, open_with }
 
 with test_tabs
@@ -80,4 +80,55 @@ test "dots that stand for something left out aren't read as a word" {
   tab.type("Braid words", "σ1σ2 · · · σ5")
   expect tab.texts(css(".facts")) == ["There's nothing to count until this line can be read."]
   expect tab.texts(css(".symbol-label")) == ["σ₁", "σ₂"]
+}
+
+fn open_on_a_phone(text: Str) -> BrowserTab {
+  tab = open_with(text)
+  tab.resize(390, 800)
+  wait(100ms)
+  tab
+}
+
+fn expect_on_screen_below_the_editor(tab: BrowserTab) {
+  (field, verdict) = (tab.bounding_box("Braid words"), tab.bounding_box(css(".near-verdict")))
+  expect field.y >= 0.0 and 0.0 <= verdict.y - (field.y + field.height) < 20.0
+  expect verdict.y + verdict.height <= 800.0 and not tab.overflows_horizontally(css("html"))
+}
+
+test "on a phone the verdict is on the screen with the editor, and claims no more than it knows" {
+  tab = open_on_a_phone("s1 s2 s1\ns2 s1 s2")
+  expect tab.texts(css(".near-verdict")) == ["Braid relation σ₁ σ₂ σ₁ → σ₂ σ₁ σ₂"]
+  expect_on_screen_below_the_editor(tab)
+  for _ in 0..3 { tab.press("backspace") }
+  expect tab.texts(css(".near-verdict"))
+    == ["Not one move σ₁ → e The two lines may still be the same braid. {look}"]
+  expect_on_screen_below_the_editor(tab)
+}
+
+test "below the editor is the step into the line on show, or else its mistake" {
+  tab = open_on_a_phone("s1 s3\n\ns3 s1\n(s3 s1)\ns12\ns1")
+  for said in [
+    "Not checked until both lines can be read",
+    "Symbols go from s1 to s11.",
+    "The same symbols, so no move is made",
+    "Swap far crossings σ₁ σ₃ → σ₃ σ₁",
+  ] {
+    expect tab.texts(css(".near-verdict")) == [said]
+    tab.click("Previous line")
+  }
+
+  expect tab.count(css(".near-verdict > *")) == 0
+  tab.type("Braid words", "s")
+  expect tab.texts(css(".near-verdict")) == ["A symbol needs a number, as in s1."]
+}
+
+test "the verdict on the longest words fits a phone, and a wide screen doesn't repeat it" {
+  set_time_limit(120s)
+  tab = open_on_a_phone("s1^300\ns2^300")
+  expect_on_screen_below_the_editor(tab)
+  for (width, copies) in [(959, 2), (960, 1)] {
+    tab.resize(width, 800)
+    wait(100ms)
+    expect tab.count(css(".rejected")) == copies
+  }
 }
