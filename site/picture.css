@@ -20,7 +20,7 @@
 .rope { stroke: var(--ink); stroke-width: 9 }
 .rope-edge { stroke: color-mix(in oklab, var(--ink) 62%, black); stroke-width: 12 }
 
-.symbol-label { fill: var(--muted-foreground); font: italic 16px var(--font-math) }
+.symbol-label { fill: var(--muted-foreground); font: italic 1em var(--font-math) }
 
 .tag circle { fill: var(--paper); stroke: var(--ink); stroke-width: 3; transition: stroke 0.5s }
 .tag text { fill: var(--foreground); font-size: 11.5px; font-weight: 700 }

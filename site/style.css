@@ -68,6 +68,7 @@ main {
 .stepper { display: flex; margin-left: auto; align-items: center; font-size: 0.875rem }
 .stepper output { min-width: 4.5rem; text-align: center }
 .easel { position: relative; flex: 1; min-height: 0; display: grid; grid-template: minmax(0, 1fr) / minmax(0, 1fr) }
+.viewport { position: relative; display: grid; grid-template: minmax(0, 1fr) / minmax(0, 1fr) }
 .caution { position: absolute; inset: auto auto 0 0; color: var(--doubt); font-size: 0.875rem }
 
 /* What's counted */

@@ -1,10 +1,13 @@
 // The large drawing of the line that's on show.
+import browser
+import extra/zoomable { Zoom, Zoomable }
 import ./band { Band, Point }
 import ./diagram { Diagram }
+import ./framing { Framing }
 import ./joining
 import ./linking { is_between }
 import ./notebook
-import ./ropes { Ropes, frame_around, path_through }
+import ./ropes { Ropes, bounds_around, path_through }
 import ./selection
 import ./spelling { loop_name, printed_symbol }
 import ./words { say }
@@ -13,13 +16,45 @@ import ./words { say }
 const least_frame = Point { x: 380.0, y: 260.0 }
 
 pub view Picture() {
-  live weave = notebook.weave
-  live diagram = Diagram(@weave, joining.bend)
+  // In pixels. This is a guess, until the frame has been measured.
+  var frame = Point { x: 600.0, y: 480.0 }
+  var zoom = Zoom()
+
+  live diagram = Diagram(notebook.weave, joining.bend)
 
   // Around the ring, a label may be beside a strand, where it needs more room than above one.
   live label_row = -0.55 - 0.2 * joining.bend
   live labels =
-    List.filled_by(@weave.word.size, at => @diagram.band.place(F64(at) + 0.5, @label_row))
+    List.filled_by(@diagram.crossings.size, at => @diagram.band.place(F64(at) + 0.5, @label_row))
+  live bounds = bounds_around(@diagram.points() + @labels, 28.0, least_frame)
+  live framing = Framing(@bounds, @frame, not joining.is_joined and joining.bend == 0.0)
+
+  // From one braid that's shown whole to another, the student's own zoom is left alone.
+  live long_braid = if @framing.is_long {
+    (notebook.weave.word, @bounds, @framing.fit())
+  } else {
+    none
+  }
+
+  task start_readable {
+    restart on @long_braid
+    @zoom = @framing.opening()
+  }
+
+  fn measure(element: HTMLElement) {
+    size = element.get_bounding_client_rect()
+    @frame = Point { x: max(size.width, 1.0), y: max(size.height, 1.0) }
+  }
+
+  <div class="viewport" on.mount={ResizeObserver(_ => measure(element)).observe(element)}>
+    <Zoomable label={say(:drawing)} zoom={edit @zoom} fills={true} most={@framing.most_zoom()}>
+      <Drawing diagram={@diagram} labels={@labels} framing={@framing}/>
+    </Zoomable>
+  </div>
+}
+
+view Drawing(diagram: Diagram, labels: [Point], framing: Framing) {
+  live weave = notebook.weave
   live description = if joining.is_joined {
     say(:ring_picture(joining.closure.loops.size, @weave.word.size))
   } else {
@@ -28,34 +63,35 @@ pub view Picture() {
 
   <svg
     class="picture"
-    viewBox={frame_around(@diagram.points() + @labels, 28.0, least_frame)}
+    viewBox={framing.bounds.view_box()}
+    font-size={framing.label_size}
     role="img"
     aria-label={@description}
   >
     for at in selection.positions {
-      <circle class="glow" cx={@diagram.crossings[at].x} cy={@diagram.crossings[at].y} r="30"/>
+      <circle class="glow" cx={diagram.crossings[at].x} cy={diagram.crossings[at].y} r="30"/>
     }
     <Ropes
-      diagram={@diagram}
+      diagram={diagram}
       inks={joining.inks}
       only={joining.spotlight.map(pair => (pair.first, pair.second))}
     />
-    <path class="arrows" d={path_through(@diagram.arrows)}/>
+    <path class="arrows" d={path_through(diagram.arrows)}/>
     for at, symbol in @weave.word key at {
       <text
         class="symbol-label"
         class.lit={selection.positions.has(at)}
-        x={@labels[at].x}
-        y={@labels[at].y}
+        x={labels[at].x}
+        y={labels[at].y}
       >
         {printed_symbol(symbol)}
       </text>
     }
-    <Signs crossings={@diagram.crossings}/>
+    <Signs crossings={diagram.crossings}/>
     for strand, ink in joining.inks key strand {
-      <Tag band={@diagram.band} strand={strand} ink={ink}/>
+      <Tag band={diagram.band} strand={strand} ink={ink}/>
     }
-    for at, place in @diagram.crossings key at {
+    for at, place in diagram.crossings key at {
       <circle
         class="target"
         role="presentation"

@@ -20,8 +20,16 @@ pub fn path_through(arcs: [Arc]) -> Text {
   arcs.map(arc => "M" + arc.map(at => "{at.x.to_fixed(1)},{at.y.to_fixed(1)}").join("L")).join("")
 }
 
-// A viewBox that holds the points with a margin around them, and is at least as large as `least`.
-pub fn frame_around(points: [Point], margin: F64, least: Point) -> Text {
+pub data Bounds { left: F64, top: F64, width: F64, height: F64 }
+
+pub fn Bounds.middle(self) -> Point { Point { x: @left + @width / 2.0, y: @top + @height / 2.0 } }
+
+pub fn Bounds.view_box(self) -> Text {
+  [@left, @top, @width, @height].map(number => number.to_fixed(1)).join(" ")
+}
+
+// Holds the points with a margin around them, and is at least as large as `least`.
+pub fn bounds_around(points: [Point], margin: F64, least: Point) -> Bounds {
   var low = points[0], high = points[0]
   for point in points {
     low = Point { x: min(low.x, point.x), y: min(low.y, point.y) }
@@ -30,6 +38,6 @@ pub fn frame_around(points: [Point], margin: F64, least: Point) -> Text {
 
   width = max(high.x - low.x + 2.0 * margin, least.x)
   height = max(high.y - low.y + 2.0 * margin, least.y)
-  box = [(low.x + high.x - width) / 2.0, (low.y + high.y - height) / 2.0, width, height]
-  box.map(number => number.to_fixed(1)).join(" ")
+  (left, top) = ((low.x + high.x - width) / 2.0, (low.y + high.y - height) / 2.0)
+  Bounds { left, top, width, height }
 }

@@ -1,6 +1,5 @@
 // The drawing, and the controls around it.
 import icons { Icon }
-import extra/zoomable { Zoomable }
 import ./braid { max_strands }
 import ./joining
 import ./notebook
@@ -25,7 +24,7 @@ pub view Stage() {
       if notebook.line is none {
         <p class="empty">{say(:nothing_typed)}</p>
       } else {
-        <Zoomable label={say(:drawing)} fills={true} most={32.0}><Picture/></Zoomable>
+        <Picture/>
         if notebook.word is none { <p class="caution">{say(:drawn_up_to_mistake)}</p> }
       }
     </div>

@@ -3,7 +3,7 @@ import icons { Icon }
 import ./band { Point }
 import ./braid { Symbol, max_strands }
 import ./diagram { Diagram }
-import ./ropes { Ropes, frame_around }
+import ./ropes { Ropes, bounds_around }
 import ./weave { Weave }
 
 // `row_inks` has the color of the strand in each row, just before the move.
@@ -21,8 +21,9 @@ pub view Thumbnail(from: [Symbol], to: [Symbol], row_inks: [Int]) {
 view Side(word: [Symbol], rows: [Int], inks: [Int]) {
   close_up = word.map(symbol => Symbol { ..symbol, index: rows.count(row => row < symbol.index) })
   diagram = Diagram(Weave(close_up, rows.size), 0.0)
+  bounds = bounds_around(diagram.points(), 8.0, Point { x: 0.0, y: 0.0 })
 
-  <svg class="side" viewBox={frame_around(diagram.points(), 8.0, Point { x: 0.0, y: 0.0 })}>
+  <svg class="side" viewBox={bounds.view_box()}>
     <Ropes diagram={diagram} inks={inks}/>
   </svg>
 }
