@@ -68,7 +68,11 @@ main {
 .stepper { display: flex; margin-left: auto; align-items: center; font-size: 0.875rem }
 .stepper output { min-width: 4.5rem; text-align: center }
 .easel { position: relative; flex: 1; min-height: 0; display: grid; grid-template: minmax(0, 1fr) / minmax(0, 1fr) }
-.viewport { position: relative; display: grid; grid-template: minmax(0, 1fr) / minmax(0, 1fr) }
+.viewport { position: relative; display: grid; grid-template: minmax(0, 1fr) / minmax(0, 1fr); outline: none }
+.more { position: absolute; inset-block: 0 3rem; display: flex; align-items: center; pointer-events: none }
+.more.left { left: 0; background: linear-gradient(to right, var(--paper), transparent) }
+.more.right { right: 0; background: linear-gradient(to left, var(--paper), transparent) }
+.more button { border: 1px solid var(--border); background: var(--paper); pointer-events: auto }
 .caution { position: absolute; inset: auto auto 0 0; color: var(--doubt); font-size: 0.875rem }
 
 /* What's counted */

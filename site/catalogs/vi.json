@@ -40,6 +40,8 @@
   "site/src/words.Say.remove_strand: Remove a strand": "Bớt một sợi",
   "site/src/words.Say.nothing_typed: Type a word, such as s1 s2 s1, to see its braid.": "Hãy gõ một từ, chẳng hạn s1 s2 s1, để xem bện của nó.",
   "site/src/words.Say.drawn_up_to_mistake: This line has a mistake, so only the part before it is drawn.": "Dòng này có lỗi, nên chỉ phần đứng trước lỗi được vẽ.",
+  "site/src/words.Say.more_left: More to the left": "Xem tiếp bên trái",
+  "site/src/words.Say.more_right: More to the right": "Xem tiếp bên phải",
   "site/src/words.Say.join: Join the ends": "Nối hai đầu",
   "site/src/words.Say.open_up: Open the ends": "Tách hai đầu",
   "site/src/words.Say.ring_picture: A closed braid of {loops, plural, one {# loop} other {# loops}} with {crossings, plural, one {# crossing} other {# crossings}}": "Một bện đóng gồm {loops} vòng với {crossings} điểm giao",

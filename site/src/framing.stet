@@ -11,6 +11,9 @@ const easy_type = 14.0
 // The zoom buttons cover a corner of the frame, so a long braid can be lifted clear of them.
 const room_for_buttons = 48.0
 
+// A lit crossing is kept this far inside the frame, so that no button hides any of its glow.
+const clear_of_the_edge = 100.0
+
 // `frame` is in pixels. A long braid is a straight one that's too long to be read all at once.
 pub data Framing { bounds: Bounds, frame: Point, label_size: F64, is_long: Bool }
 
@@ -49,3 +52,39 @@ fn Framing.zoom_on(self, point: Point, scale: F64) -> Zoom {
 
 // The size of the <svg>, of which a Zoom names a point. It's always as wide as the frame.
 fn Framing.picture(self) -> Point { Point { x: @frame.x / @fit(), y: @bounds.height } }
+
+// What's in the frame, which may reach past the drawing's edges.
+fn Framing.shown(self, zoom: Zoom) -> Bounds {
+  (width, height) = (@frame.x / @fit() / zoom.scale, @frame.y / @fit() / zoom.scale)
+  left = @bounds.middle().x + (zoom.x - 0.5) * @picture().x - width / 2.0
+  top = @bounds.middle().y + (zoom.y - 0.5) * @picture().y - height / 2.0
+  Bounds { left, top, width, height }
+}
+
+// Pans only if the crossing is out of the frame or at its edge, and only in that direction.
+pub fn Framing.bring_into_view(self, zoom: Zoom, crossing: Point) -> Zoom {
+  shown = @shown(zoom)
+  (middle, off) = (shown.middle(), crossing.minus(shown.middle()))
+  x = if off.x.abs() > shown.width / 2.0 - clear_of_the_edge { crossing.x } else { middle.x }
+  y = if off.y.abs() > shown.height / 2.0 - clear_of_the_edge { crossing.y } else { middle.y }
+  @zoom_on(Point { x, y }, zoom.scale)
+}
+
+pub table Side | sign: F64 {
+  left         | -1.0
+  right        | 1.0
+}
+
+// Whether a long braid goes on past that side of the frame.
+pub fn Framing.has_more(self, zoom: Zoom, side: Side) -> Bool {
+  shown = @shown(zoom)
+  reach = side.sign * (shown.middle().x - @bounds.middle().x) + shown.width / 2.0
+  @is_long and reach < @bounds.width / 2.0 - 1.0
+}
+
+// Pans by most of a frame, so that a little of what was shown stays.
+pub fn Framing.pan(self, zoom: Zoom, side: Side) -> Zoom {
+  shown = @shown(zoom)
+  middle = shown.middle()
+  @zoom_on(Point { ..middle, x: middle.x + side.sign * 0.6 * shown.width }, zoom.scale)
+}

@@ -1,9 +1,10 @@
 // The large drawing of the line that's on show.
 import browser
+import icons { Icon }
 import extra/zoomable { Zoom, Zoomable }
 import ./band { Band, Point }
 import ./diagram { Diagram }
-import ./framing { Framing }
+import ./framing { Framing, Side }
 import ./joining
 import ./linking { is_between }
 import ./notebook
@@ -19,6 +20,9 @@ pub view Picture() {
   // In pixels. This is a guess, until the frame has been measured.
   var frame = Point { x: 600.0, y: 480.0 }
   var zoom = Zoom()
+
+  // A selection that was made in the drawing is already where the student is looking.
+  var picked_here = List<Int>()
 
   live diagram = Diagram(notebook.weave, joining.bend)
 
@@ -39,6 +43,20 @@ pub view Picture() {
   task start_readable {
     restart on @long_braid
     @zoom = @framing.opening()
+    show_crossing(selection.positions.first() else 0)
+  }
+
+  // The frame may shrink to make room for the selection's rewrites.
+  task follow_the_selection {
+    restart on selection.positions, @frame
+    if selection.positions == @picked_here { return }
+    @picked_here = []
+    if selection.positions.first() is some(first) { show_crossing(first) }
+  }
+
+  fn show_crossing(at: Int) {
+    crossing = @diagram.crossings.get(at) else return
+    @zoom = @framing.bring_into_view(@zoom, crossing)
   }
 
   fn measure(element: HTMLElement) {
@@ -46,14 +64,41 @@ pub view Picture() {
     @frame = Point { x: max(size.width, 1.0), y: max(size.height, 1.0) }
   }
 
-  <div class="viewport" on.mount={ResizeObserver(_ => measure(element)).observe(element)}>
+  <div
+    class="viewport"
+    tabindex="-1"
+    on.mount={ResizeObserver(_ => measure(element)).observe(element)}
+  >
     <Zoomable label={say(:drawing)} zoom={edit @zoom} fills={true} most={@framing.most_zoom()}>
-      <Drawing diagram={@diagram} labels={@labels} framing={@framing}/>
+      <Drawing
+        diagram={@diagram}
+        labels={@labels}
+        framing={@framing}
+        on.pick={@picked_here = selection.positions}
+      />
     </Zoomable>
+    for side in Side.all {
+      if @framing.has_more(@zoom, side) {
+        <More side={side} on.pan={@zoom = @framing.pan(@zoom, side)}/>
+      }
+    }
   </div>
 }
 
-view Drawing(diagram: Diagram, labels: [Point], framing: Framing) {
+// The drawing fades out at that side, under an arrow.
+view More(side: Side, on.pan) {
+  <div class="more {side.name}">
+    <button
+      class="icon small"
+      aria-label={say(if side == :left { :more_left } else { :more_right })}
+      on.click={on.pan()}
+    >
+      <Icon name={if side == :left { icons.chevron_left } else { icons.chevron_right }}/>
+    </button>
+  </div>
+}
+
+view Drawing(diagram: Diagram, labels: [Point], framing: Framing, on.pick) {
   live weave = notebook.weave
   live description = if joining.is_joined {
     say(:ring_picture(joining.closure.loops.size, @weave.word.size))
@@ -98,7 +143,10 @@ view Drawing(diagram: Diagram, labels: [Point], framing: Framing) {
         cx={place.x}
         cy={place.y}
         r="26"
-        on.click={selection.tap(at, event.shift)}
+        on.click={
+          selection.tap(at, event.shift)
+          on.pick()
+        }
       />
     }
   </svg>

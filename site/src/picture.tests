@@ -83,3 +83,85 @@ test "a short braid that has been enlarged stays so from line to line" {
   tab.click("Previous line")
   expect in_view(tab) == [2, 3]
 }
+
+fn expect_first_lit_in_view(tab: BrowserTab) {
+  wait(300ms)
+  glow = tab.bounding_boxes(css(".glow"))[0]
+  expect is_inside(glow, tab.bounding_box(css(".easel")))
+  expect not tab.bounding_boxes(css(".easel button")).any(button => button.overlaps(glow))
+}
+
+test "selecting in the strip brings the crossing into view, and doesn't undo Show all" {
+  tab = open_with(long)
+  tab.click("σ₂⁻¹ at 40")
+  expect_first_lit_in_view(tab)
+  expect in_view(tab) == numbers(33, 40)
+  tab.click("σ₂⁻¹ at 36")
+  expect in_view(tab) == numbers(33, 40)
+  tab.click("Show all")
+  tab.click("σ₁ at 1")
+  expect in_view(tab) == numbers(1, 40)
+}
+
+test "selecting text brings its first crossing into view, and so does rewriting there" {
+  tab = open_with("s1^30 s1 s3 s2^30\ns1")
+  for key in ["up", "end"] { tab.press(key) }
+  for _ in 0..8 { tab.press("shift+left") }
+  expect_first_lit_in_view(tab)
+  expect in_view(tab).has(32) and tab.count(css(".glow")) == 31
+  tab.click("σ₁ at 31")
+  tab.click(css(".offer"))
+  expect tab.texts(css(".stage h2")) == ["Line 2"] and in_view(tab).has(31)
+}
+
+test "each corner of the largest braid can be brought into view, on any screen" {
+  set_time_limit(120s)
+  (width, height) = each((1280, 800), (960, 680), (320, 640))
+  tab = open_at(width, height, "s11 s1^148 s11 s1^149 s11")
+  for number in [300, 2, 150, 299, 1] {
+    tab.click(css("#symbol-{number - 1}"))
+    expect_first_lit_in_view(tab)
+    expect type_size(tab) >= 11.0
+  }
+}
+
+test "selecting in an enlarged ring brings the crossing into view too" {
+  tab = open_with(long)
+  tab.set_reduced_motion(true)
+  for button in ["Join the ends", "Zoom in", "Zoom in", "σ₁ at 11"] { tab.click(button) }
+  expect_first_lit_in_view(tab)
+}
+
+test "the arrows show where there's more, and pan through every crossing" {
+  set_time_limit(120s)
+  tab = open_with(long)
+  expect not tab.is_visible("More to the left")
+  var seen = Set.of(in_view(tab))
+  while tab.is_visible("More to the right") {
+    tab.click("More to the right")
+    for number in in_view(tab) { seen.add(number) }
+  }
+
+  expect seen.size == 40
+  tab.click("More to the left")
+  expect in_view(tab).has(32) and tab.is_visible("More to the right")
+  tab.click("Show all")
+  expect tab.count(css(".more")) == 0
+}
+
+test "a long braid can be dragged, and stays where it is while symbols are picked in it" {
+  tab = open_with(long)
+  tab.click(css(".target:nth-of-type(2)"))
+  tab.point_at(css(".easel"), 500.0, 40.0)
+  tab.pointer_down()
+  for x in [480.0, 100.0] { tab.point_at(css(".easel"), x, 40.0) }
+  wait(300ms)
+  tab.pointer_up()
+  dragged = in_view(tab)
+  expect dragged.has(12) and not dragged.has(2)
+
+  // The first circle is the glow.
+  tab.key_down("shift")
+  tab.click(css(".target:nth-of-type(13)"))
+  expect tab.count(css(".glow")) == 11 and in_view(tab) == dragged
+}

@@ -16,6 +16,8 @@ pub table Say                                  | text: Literal? {
   remove_strand                                | `Remove a strand`
   nothing_typed                                | `Type a word, such as s1 s2 s1, to see its braid.`
   drawn_up_to_mistake                          | `This line has a mistake, so only the part before it is drawn.`
+  more_left                                    | `More to the left`
+  more_right                                   | `More to the right`
 
   // The closure.
   join                                         | `Join the ends`
