@@ -145,6 +145,9 @@
   "text: Your changes couldn't be saved on this device.": "Không lưu được các thay đổi trên thiết bị này.",
   "text: Enter the year in full.": "Hãy nhập đầy đủ năm.",
   "text: A change wasn't kept, because its item has been closed, replaced or removed.": "Một thay đổi không được giữ lại vì mục của nó đã bị đóng, thay thế hoặc xóa.",
+  "text: This page changed before you could answer “{text}”": "Trang đã thay đổi trước khi bạn kịp trả lời “{text}”",
+  "text: Cancel": "Hủy",
+  "text: OK": "Đồng ý",
   "text: Dismiss": "Đóng",
   "text: This isn't valid.": "Giá trị không hợp lệ.",
   "text: This page has changed, and your text may not have been saved. You had typed: “{text}”": "Trang đã thay đổi và nội dung của bạn có thể chưa được lưu. Bạn đã gõ: “{text}”",
