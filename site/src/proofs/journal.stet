@@ -26,6 +26,7 @@ pub proof fn steps_are_kept_apart(
     or other.selected.0 != one.caret_line
     or stands_alone(one)
     or stands_alone(other)
+  claim edited(edited(start, one, between), other, last).journal.can_undo(last)
   claim undone(edited(edited(start, one, between), other, last)).draft.text == between.text
 }
 
