@@ -114,6 +114,7 @@ main {
 .line:hover { background: var(--muted) }
 .line[aria-current] { background: color-mix(in oklab, var(--primary) 13%, var(--paper)) }
 .line-number { flex: none; width: 1.25rem; color: var(--muted-foreground); font-size: 0.75rem; text-align: center }
+.tilde { flex: none; font: 1.25rem var(--font-math) }
 .mistake { color: var(--destructive); font-size: 0.875rem }
 
 .step { display: flex; gap: 0.625rem; padding: 0.25rem 0.5rem; color: var(--muted-foreground); font-size: 0.8125rem }

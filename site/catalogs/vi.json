@@ -79,7 +79,7 @@
   "site/src/words.Say.bad_index: Symbols go from s1 to s{most}.": "Các ký hiệu đi từ s1 đến s{most}.",
   "site/src/words.Say.missing_power: A power is a whole number, as in s1^3 or s1^-1.": "Số mũ là một số nguyên, như trong s1^3 hoặc s1^-1.",
   "site/src/words.Say.unclosed_group: This bracket is never closed.": "Dấu ngoặc này chưa được đóng.",
-  "site/src/words.Say.second_equals: Start a new line for the word after “=”.": "Hãy xuống dòng để viết từ đứng sau dấu “=”.",
+  "site/src/words.Say.second_mark: Start a new line for the word after “{text}”.": "Hãy xuống dòng để viết từ đứng sau dấu “{text}”.",
   "site/src/words.Say.too_long: A word can have up to {most} crossings.": "Một từ có tối đa {most} điểm giao.",
   "site/src/words.Say.too_deep: There are too many brackets inside one another.": "Có quá nhiều dấu ngoặc lồng nhau.",
   "site/src/words.Say.rewrite: Rewrite": "Viết lại",

@@ -34,6 +34,12 @@ test "blank lines and comments keep their numbers, but aren't steps" {
   expect lines[0].comment == "Hopf's half"
 }
 
+test "a tilde counts on any line but the first, even one with a mistake, and a lone one is skipped" {
+  lines = Derivation("# ~\n~ s1\n~\ns1 # ~\n\\sim s1\n∼ s").lines
+  expect lines.map(line => (line.number, line.has_tilde))
+    == [(2, false), (4, false), (5, true), (6, true)]
+}
+
 test "one line, or none, concludes nothing" {
   expect Derivation(each("", "s1", "x")).conclusion() == :no_steps
 }
@@ -64,6 +70,12 @@ table Content | text: Str      | reads_as: Str {
   typo        | "s1 s"         | "mistake"
   prose       | "đúng"         | "mistake"
   two_equals  | "= ="          | "mistake"
+  linked      | "∼ s2"         | "s2"
+  two_marks   | "=~"           | "mistake"
+  broken_mark | `\s im`        | "mistake"
+  lone_tilde  | "~"            | ""
+  lone_sign   | " ∼\u{a0}"     | ""
+  lone_latex  | ` \sim `       | ""
   empty       | ""             | ""
   spaces      | " \t\u{a0}\r"  | ""
   waiting     | "\u{a0}= "     | ""

@@ -3,24 +3,26 @@
 import ./braid { Index, Symbol }
 import ./notation {
   generator_names, identity_names, lowered_digits, plain_digits, primes, raised_digits, spaces,
-  times_signs,
+  tildes, times_signs,
 }
 
 // Something that's at the start of a text, and the text that's left after it.
 pub spec data Part { symbols: [Symbol], rest: [u8] }
 pub spec data Number { value: Int, rest: [u8] }
 
-// A line is a product or a lone 1, and may begin with "=". If it's neither, it means nothing. The
-// identity has to be written, so a line with no factors means nothing too.
+// A line is a product or a lone 1, and may begin with "=" or a tilde. If it's neither, it means
+// nothing. The identity has to be written, so a line with no factors means nothing too.
 pub spec fn meaning(line: [u8]) -> [Symbol]? {
   start = after_spaces(line)
-  text = after_spaces(start.strip_prefix("=") else start)
+  text = after_spaces(start.strip_prefix("=") else after_any(start, tildes) else start)
   if text.size == 0 { return none }
   if text.strip_prefix("1") is some(rest) and after_spaces(rest).size == 0 { return [] }
 
   whole = try product(text)
   if whole.rest.size == 0 { whole.symbols } else { none }
 }
+
+pub spec fn has_tilde(line: [u8]) -> Bool { after_any(after_spaces(line), tildes) is not none }
 
 // A product is its factors' symbols in order, up to the end of the line or of the group. A sign of
 // multiplication belongs to the factor after it, which has one at most.

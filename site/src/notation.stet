@@ -15,7 +15,7 @@ pub type Problem =
   | bad_index
   | missing_power
   | unclosed_group
-  | second_equals
+  | second_mark(text: Text)
   | too_long
   | too_deep
 
@@ -23,6 +23,8 @@ pub data Mistake { problem: Problem, source: Span }
 
 pub spec fn is_over_a_limit(mistake: Mistake) -> Bool { mistake.problem is :too_long | :too_deep }
 
+// A line that begins with one of these claims to close to the same link as the line above.
+pub const tildes: [Str] = ["~", "∼", `\sim`]
 pub const generator_names: [Str] = [`\sigma`, "sigma", "σ", "s"]
 pub const identity_names: [Str] = ["e", "ε"]
 pub const spaces: [Str] = [" ", "\t", "\r", "\u{a0}", `\,`]
@@ -40,7 +42,7 @@ pub fn parse(line: Str) -> List<Written> {
 
   var reader = Reader { line }
   reader.skip_spaces()
-  _ = reader.eat("=")
+  if not reader.eat("=") { _ = reader.eat_any(tildes) }
   reader.skip_spaces()
   if reader.rest().is_empty() { fail reader.mistake_since(0, :missing_symbol) }
 
@@ -50,6 +52,14 @@ pub fn parse(line: Str) -> List<Written> {
   word = reader.product() catch TooDeep(_) { fail reader.mistake_since(0, :too_deep) }
   if not reader.rest().is_empty() { fail reader.unexpected() }
   word
+}
+
+pub fn starts_with_tilde(line: Str) -> Bool {
+  claim result == grammar.has_tilde(line)
+
+  var reader = Reader { line }
+  reader.skip_spaces()
+  reader.eat_any(tildes)
 }
 
 // The symbols that come before a line's first mistake, so that there's something to draw while a
@@ -268,9 +278,9 @@ fn Reader.mistake_since(self, start: Int, problem: Problem) -> Mistake {
 }
 
 fn Reader.unexpected(self) -> Mistake {
-  text = @rest().first_chars(1)
+  text = tildes.first_where(it => @rest().starts_with(it)) else @rest().first_chars(1)
   Mistake {
-    problem: if text == "=" { :second_equals } else { :unexpected(text) },
+    problem: if text == "=" or tildes.has(text) { :second_mark(text) } else { :unexpected(text) },
     source: Span { start: @at, end: @at + text.size },
   }
 }

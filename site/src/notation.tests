@@ -59,7 +59,16 @@ test "a mistake is named and located" {
   expect complaint("s12") == (:bad_index, "s12")
   expect complaint("s2 s1^-") == (:missing_power, "s1^-")
   expect complaint("s2 (s1") == (:unclosed_group, "(s1")
-  expect complaint("s1 = s1") == (:second_equals, "=")
+  expect complaint("s1 = s1") == (:second_mark("="), "=")
+}
+
+test "a line may begin with a tilde in place of an equals sign, and has no other" {
+  tilde = each("~", "∼", `\sim`)
+  expect expanded(" {tilde} s1^2") == "s1 s1" and expanded("{tilde}1") == "e"
+  expect starts_with_tilde("\u{a0}{tilde}s1") and not starts_with_tilde(`\sigma_1`)
+  for line in ["s1 {tilde} s2", "= {tilde} s2", "~{tilde} s2"] {
+    expect complaint(line) == (:second_mark(tilde), tilde)
+  }
 }
 
 test "the start of a half-typed word can be read" {

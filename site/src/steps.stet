@@ -69,6 +69,7 @@ view LineButton(line: Line, is_current: Bool) {
     on.click={notebook.show_line(line.number)}
   >
     <span class="line-number">{line.number}</span>
+    if line.has_tilde { <span class="tilde">"~"</span> }
     match line.reading {
       :word(written) => <span class="math">{printed(written.map(it => it.symbol))}</span>
       :mistake(mistake) => <span class="mistake">{explain(mistake.problem)}</span>

@@ -48,6 +48,11 @@ test "a mistake is explained, and the steps on either side wait for it" {
   expect tab.count(css(".conclusion.shown")) == 0
 }
 
+test "a tilde is shown however it's spelled, except on the first line" {
+  tab = open_with("~ s1 s3\n\\sim s3 s1\n= s1 s3")
+  expect [1, 2, 3].map(it => tab.texts(css("#line-{it} .tilde")).join("")) == ["", "~", ""]
+}
+
 test "clicking a line draws it" {
   tab = open_with("s1^-2\ns2")
   tab.click(css("#line-1"))

@@ -61,7 +61,7 @@ pub table Say                                  | text: Literal? {
   bad_index(most: Int)                         | `Symbols go from s1 to s{most}.`
   missing_power                                | `A power is a whole number, as in s1^3 or s1^-1.`
   unclosed_group                               | `This bracket is never closed.`
-  second_equals                                | `Start a new line for the word after “=”.`
+  second_mark(text: Text)                      | `Start a new line for the word after “{text}”.`
   too_long(most: Int)                          | `A word can have up to {most} crossings.`
   too_deep                                     | `There are too many brackets inside one another.`
 
@@ -155,7 +155,7 @@ pub fn explain(problem: Problem) -> Text {
     :bad_index => :bad_index(max_strands - 1)
     :missing_power => :missing_power
     :unclosed_group => :unclosed_group
-    :second_equals => :second_equals
+    :second_mark(text) => :second_mark(text)
     :too_long => :too_long(max_crossings)
     :too_deep => :too_deep
   })
