@@ -66,12 +66,19 @@
   "site/src/words.Say.insert: Insert inverses": "Chèn cặp nghịch đảo",
   "site/src/words.Say.commute: Swap far crossings": "Giao hoán xa",
   "site/src/words.Say.slide: Braid relation": "Hệ thức bện",
+  "site/src/words.Say.rotate: Rotate": "Xoay vòng",
+  "site/src/words.Say.conjugate: Conjugate": "Liên hợp",
+  "site/src/words.Say.stabilize: Stabilize": "Ổn định hóa",
+  "site/src/words.Say.destabilize: Destabilize": "Khử ổn định",
   "site/src/words.Say.restated: The same symbols, so no move is made": "Vẫn các ký hiệu ấy, nên không có phép biến đổi nào",
   "site/src/words.Say.rejected: Not one move": "Không phải đúng một phép biến đổi",
   "site/src/words.Say.rejected_hint: The two lines may still be the same braid.": "Hai dòng vẫn có thể là cùng một bện.",
+  "site/src/words.Say.rejected_link_hint: The closures may still be the same link.": "Hai bện đóng vẫn có thể là cùng một liên kết.",
+  "site/src/words.Say.lacks_strand: This move needs more strands, and line {line} has only {strands, plural, one {# strand} other {# strands}}.": "Phép biến đổi này cần thêm sợi, mà dòng {line} chỉ có {strands} sợi.",
   "site/src/words.Say.unchecked: Not checked until both lines can be read": "Chưa kiểm tra cho đến khi đọc được cả hai dòng",
   "site/src/words.Say.no_steps: Write one word below another, and the step between them will be checked.": "Viết một từ bên dưới một từ khác, và bước giữa chúng sẽ được kiểm tra.",
   "site/src/words.Say.shown_equal: Lines {first} and {last} are the same braid, {moves, plural, =0 {with no moves} one {by # move} other {by # moves}}.": "Dòng {first} và dòng {last} là cùng một bện, {moves, plural, =0 {không cần phép biến đổi nào} other {qua # phép biến đổi}}.",
+  "site/src/words.Say.shown_same_link: Line {first} on {from, plural, one {# strand} other {# strands}} and line {last} on {to} close to the same link, by {moves, plural, one {# move} other {# moves}}.": "Dòng {first} trên {from} sợi và dòng {last} trên {to} sợi đóng lại thành cùng một liên kết, qua {moves} phép biến đổi.",
   "site/src/words.Say.gap: There's a gap from line {from} to line {to}, so this shows nothing yet, either way.": "Còn chỗ hổng từ dòng {from} đến dòng {to}, nên chưa thể kết luận bằng nhau hay khác nhau.",
   "site/src/words.Say.unexpected: “{text}” doesn't belong here. Symbols look like s1, s2^-1 or (s1 s2)^3.": "“{text}” không đúng chỗ. Ký hiệu có dạng s1, s2^-1 hoặc (s1 s2)^3.",
   "site/src/words.Say.missing_symbol: Something is missing here. Write out every symbol, as in s1 s2 s3.": "Ở đây còn thiếu ký hiệu. Hãy viết đầy đủ từng ký hiệu, như s1 s2 s3.",

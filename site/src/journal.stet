@@ -6,7 +6,7 @@ part proofs/journal
 
 const max_steps = 1000
 
-// There are more strands than `least_strands` if the words need them.
+// The lines before the first tilde have `least_strands`, or more if their words need them.
 pub data Draft { text: Text, least_strands: StrandCount = 1, caret_line: Int = 1 }
 
 // One change in the editor. `selected` has the first and last lines of the selection just before

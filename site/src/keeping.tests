@@ -1,12 +1,7 @@
 import test_tabs { BrowserTab, TabStorageArea, css, open_blank_tab, open_tab, role, wait }
-import ./reading { open_with }
+import ./reading { link_from, open_with }
 
 with test_tabs
-
-fn link_from(tab: BrowserTab) -> Text {
-  tab.click("Copy link")
-  "/#{tab.copied()?.cut('#').1 else panic("a link has been copied")}"
-}
 
 test "a reload keeps the text, the strands, the line and the closure" {
   tab = open_with("s1\ns1 (")

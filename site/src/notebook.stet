@@ -2,7 +2,7 @@
 import browser
 import extra/code_view
 import ./braid { StrandCount, Symbol, max_strands, strands_needed }
-import ./derivation { Derivation, Line }
+import ./derivation { Derivation, Line, end_of_run, strands_afresh }
 import ./examples { Example }
 import ./journal { Draft, Edit, Journal }
 import ./notation { Span }
@@ -18,7 +18,7 @@ pub fn first_draft() -> Draft {
 pub var draft = first_draft()
 var history = Journal(@draft)
 
-pub live derivation = Derivation(@draft.text)
+pub live derivation = Derivation(@draft.text, least_strands: @draft.least_strands)
 pub live position = @derivation.position_near(@draft.caret_line)
 pub live line: Line? = @derivation.lines.get(@position)
 pub live word: List<Symbol>? = @line?.word()
@@ -29,9 +29,14 @@ live drawn_word: List<Symbol> = match @line {
   none => []
 }
 
-pub live fewest_strands = max(@derivation.strands_needed(), strands_needed(@drawn_word))
-pub live strands = max(@draft.least_strands, @fewest_strands)
+pub live strands = max(@derivation.strands.get(@position) else @draft.least_strands, strands_needed(@drawn_word))
 pub live weave = Weave(@drawn_word, @strands)
+
+// Only the lines before the first tilde can be given spare strands.
+live takes_spare_strands = @line is none or @position < end_of_run(@derivation.lines, 0)
+live fewest_strands = max(strands_afresh(@derivation.lines, 0), strands_needed(@drawn_word))
+pub live can_add_strand = @takes_spare_strands and @strands < max_strands
+pub live can_remove_strand = @takes_spare_strands and @strands > @fewest_strands
 
 live marks = @derivation.lines.filter_map(line => {
   :mistake(mistake) = line.reading else return none

@@ -9,6 +9,11 @@ pub fn open_with(text: Str) -> BrowserTab {
   tab
 }
 
+pub fn link_from(tab: BrowserTab) -> Text {
+  tab.click("Copy link")
+  "/#{tab.copied()?.cut('#').1 else panic("a link has been copied")}"
+}
+
 // The crossings in the paths of an <svg>, which has an edge for each strand and then a fill.
 pub fn crossings_seen(tab: BrowserTab, svg: Str = ".picture") -> List<Seen> {
   count = tab.count(css("{svg} .rope"))

@@ -1,6 +1,5 @@
 // The drawing, and the controls around it.
 import icons { Icon }
-import ./braid { max_strands }
 import ./joining
 import ./notebook
 import ./picture { Picture }
@@ -49,7 +48,7 @@ view StrandStepper() {
     <button
       class="ghost icon small"
       aria-label={say(:remove_strand)}
-      disabled={notebook.strands == notebook.fewest_strands}
+      disabled={not notebook.can_remove_strand}
       on.click={notebook.remove_strand()}
     >
       <Icon name={icons.minus}/>
@@ -58,7 +57,7 @@ view StrandStepper() {
     <button
       class="ghost icon small"
       aria-label={say(:add_strand)}
-      disabled={notebook.strands == max_strands}
+      disabled={not notebook.can_add_strand}
       on.click={notebook.add_strand()}
     >
       <Icon name={icons.plus}/>

@@ -1,11 +1,11 @@
 // The derivation as it has been read: each line's symbols, and the verdict on each step.
 import icons { Icon }
-import ./braid { Symbol, shared_ends }
-import ./derivation { Line, Verdict }
+import ./braid { StrandCount, Symbol, shared_ends }
+import ./derivation { Line, Reason, Verdict }
 import ./notebook
 import ./search { bridge }
 import ./spelling { printed }
-import ./words { explain, name_of, say }
+import ./words { explain, markov_name, name_of, say }
 
 // As in style.css, which puts the derivation last on a screen that's any narrower.
 fn is_wide() -> Bool { Window.matches_media("(min-width: 60rem)") }
@@ -26,7 +26,12 @@ pub view Steps() {
       for position, line in @lines key position {
         <li>
           if notebook.derivation.verdicts.get(position - 1) is some(verdict) {
-            <Step verdict={verdict} before={@lines[position - 1]} after={line}/>
+            <Step
+              verdict={verdict}
+              before={@lines[position - 1]}
+              after={line}
+              strands={notebook.derivation.strands[position - 1]}
+            />
           }
           <LineButton line={line} is_current={position == notebook.position}/>
         </li>
@@ -56,7 +61,12 @@ pub view NearVerdict() {
     if line.reading is :mistake(mistake) {
       <p class="mistake">{explain(mistake.problem)}</p>
     } else if notebook.derivation.verdicts.get(step) is some(verdict) {
-      <Step verdict={verdict} before={notebook.derivation.lines[step]} after={line}/>
+      <Step
+        verdict={verdict}
+        before={notebook.derivation.lines[step]}
+        after={line}
+        strands={notebook.derivation.strands[step]}
+      />
     }
   </div>
 }
@@ -77,7 +87,8 @@ view LineButton(line: Line, is_current: Bool) {
   </button>
 }
 
-view Step(verdict: Verdict, before: Line, after: Line) {
+// `strands` is the number that `before` has.
+view Step(verdict: Verdict, before: Line, after: Line, strands: StrandCount) {
   live one = before.word() else []
   live other = after.word() else []
 
@@ -89,14 +100,32 @@ view Step(verdict: Verdict, before: Line, after: Line) {
         <Change from={@one[move.at..move.end()]} to={move.replacement}/>
       </p>
     </div>
-    :rejected => <Rejection above={before} one={@one} other={@other}/>
+    :markov(move) => <div class="step accepted">
+      <Icon name={icons.check}/>
+      <p><strong>{markov_name(move)}</strong></p>
+    </div>
+    :rejected(reason) => <Rejection
+      reason={reason}
+      above={before}
+      below={after}
+      strands={strands}
+      one={@one}
+      other={@other}
+    />
     :restated => <div class="step"><Icon name={icons.equal}/><p>{say(:restated)}</p></div>
     :unchecked => <div class="step"><Icon name={icons.ellipsis}/><p>{say(:unchecked)}</p></div>
   }
 }
 
 // A question mark, and not a cross, since all that's known is that a step is missing.
-view Rejection(above: Line, one: List<Symbol>, other: List<Symbol>) {
+view Rejection(
+  reason: Reason,
+  above: Line,
+  below: Line,
+  strands: StrandCount,
+  one: List<Symbol>,
+  other: List<Symbol>,
+) {
   var searched_in_vain: (List<Symbol>, List<Symbol>)? = none
 
   fn fill_gap() {
@@ -113,7 +142,12 @@ view Rejection(above: Line, one: List<Symbol>, other: List<Symbol>) {
     <p>
       <strong>{say(:rejected)}</strong>
       <Change from={one[head..one.size - tail]} to={other[head..other.size - tail]}/>
-      <small>{say(:rejected_hint)}</small>
+      if reason == :lacks_strand {
+        <small>{say(:lacks_strand(above.number, strands))}</small>" "
+      }
+      <small>
+        {say(if below.has_tilde { :rejected_link_hint } else { :rejected_hint })}
+      </small>
       " "
       <span role="status">
         if @searched_in_vain == (one, other) {
@@ -132,14 +166,19 @@ view Change(from: [Symbol], to: [Symbol]) {
 
 view Conclusion() {
   live lines = notebook.derivation.lines
+  live strands = notebook.derivation.strands
   live conclusion = notebook.derivation.conclusion()
 
-  <p class="conclusion" class.shown={@conclusion is :equal(_)} role="status">
+  <p class="conclusion" class.shown={@conclusion is :equal(_) | :same_link(_)} role="status">
     match @conclusion {
       :no_steps => "{say(:no_steps)}"
       :equal(
         moves
       ) => "{say(:shown_equal(@lines[0].number, @lines[@lines.size - 1].number, moves))}"
+      :same_link(moves) => {
+        last = @lines.size - 1
+        "{say(:shown_same_link(@lines[0].number, @strands[0], @lines[last].number, @strands[last], moves))}"
+      }
       :gap(step) => "{say(:gap(@lines[step].number, @lines[step + 1].number))}"
     }
   </p>

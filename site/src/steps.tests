@@ -1,5 +1,5 @@
-import test_tabs { BrowserTab, css, wait }
-import ./reading { crossings_drawn, open_with }
+import test_tabs { BrowserTab, css, open_tab, wait }
+import ./reading { crossings_drawn, link_from, open_with }
 
 with test_tabs
 
@@ -87,6 +87,70 @@ test "dots that stand for something left out aren't read as a word" {
   expect tab.texts(css(".symbol-label")) == ["σ₁", "σ₂"]
 }
 
+// The strands, the loops and any linking numbers that each line shows, once the ends are joined.
+fn closures(tab: BrowserTab) -> List<Text> {
+  List.filled_by(tab.count(css(".line")), at => {
+    tab.click(css("#line-{at + 1}"))
+    tab.texts(css(".stepper output, .facts h2, .linkings td:last-child")).join(", ")
+  })
+}
+
+test "the trefoil's proof reads the same when it's typed, reloaded or opened from a link" {
+  var tab = open_with("(s1 s2)^2\n= s1 s1 s2 s1\n~ s1^3 s2\n~ s1^3")
+  tab.click("Join the ends")
+  match each("typed", "reloaded", "linked") {
+    "reloaded" => tab.reload()
+    "linked" => tab = open_tab(link_from(tab), browser: "friend")
+    else => {}
+  }
+
+  expect tab.texts(css(".accepted strong")) == ["Braid relation", "Rotate", "Destabilize"]
+  expect closures(tab) == [3, 3, 3, 2].map(it => "{it} strands, One loop: a knot")
+  expect tab.texts(css(".conclusion.shown"))
+    == ["Line 1 on 3 strands and line 4 on 2 close to the same link, by 3 moves."]
+}
+
+test "each line is closed on its own strands, so Markov moves leave its loops alone" {
+  tab = open_with("s1^2\n~ s1^2 s2^-1\n~ s2^-1 s1^2\n~ s1 s2' s1^2 s1'")
+  tab.click("Join the ends")
+  expect tab.texts(css(".accepted")) == ["Stabilize", "Rotate", "Conjugate"]
+  expect closures(tab) == [2, 3, 3, 3].map(it => "{it} strands, 2 loops: a link, +1")
+  tab.type("Braid words", "s1 s2 s2^-1\n= s1\n~ s1 s3")
+  expect closures(tab) == [3, 3, 4].map(it => "{it} strands, 2 loops: a link, 0")
+}
+
+test "a rejected tilde is told the same thing, whether or not the links are the same" {
+  (text, change) = each(("s1^2\n~ s1", "σ₁ → e"), ("s1 s2 s1\n~ s1^2", "σ₂ → e"))
+  tab = open_with(text)
+  expect tab.texts(css(".step p"))
+    == ["Not one move {change} The closures may still be the same link. {look}"]
+  expect tab.texts(css(".conclusion"))
+    == ["There's a gap from line 1 to line 2, so this shows nothing yet, either way."]
+}
+
+test "the strand buttons work only before the first tilde, and a spare strand can't be destabilized" {
+  tab = open_with("s1^3 s2\n~ s1^3")
+  expect tab.texts(css(".step")) == ["Destabilize"] and tab.is_disabled("Add a strand")
+  tab.click("Previous line")
+  tab.click("Add a strand")
+  expect tab.texts(css(".step strong")) == ["Not one move"] and tab.is_visible("4 strands")
+  tab.click("Next line")
+  expect tab.is_visible("2 strands")
+  tab.type("Braid words", "s1\n~ s1 s4\n= s4 s1")
+  expect tab.is_visible("5 strands")
+    and tab.is_disabled("Remove a strand")
+    and tab.is_disabled("Add a strand")
+}
+
+test "a move that needs a strand which the line above lacks says so" {
+  tab = open_with("s1^3 s2\n~ s1^3\n= s1^3 s2 s2^-1")
+  expect tab.has_text(
+    css(".rejected"),
+    "This move needs more strands, and line 2 has only 2 strands.",
+  )
+  expect tab.name_of(css(".picture")) == "A braid of 3 strands with 5 crossings"
+}
+
 fn open_on_a_phone(text: Str) -> BrowserTab {
   tab = open_with(text)
   tab.resize(390, 800)
@@ -107,6 +171,12 @@ test "on a phone the verdict is on the screen with the editor, and claims no mor
   for _ in 0..3 { tab.press("backspace") }
   expect tab.texts(css(".near-verdict"))
     == ["Not one move σ₁ → e The two lines may still be the same braid. {look}"]
+  expect_on_screen_below_the_editor(tab)
+}
+
+test "on a phone a Markov move is named just below the editor" {
+  tab = open_on_a_phone("s1^3 s2\n~ s1^3")
+  expect tab.texts(css(".near-verdict")) == ["Destabilize"]
   expect_on_screen_below_the_editor(tab)
 }
 

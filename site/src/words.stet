@@ -1,6 +1,7 @@
 // Everything that the page says.
 import messages
 import ./braid { max_crossings, max_strands }
+import ./markov { MarkovMove }
 import ./moves { Kind }
 import ./notation { Problem }
 
@@ -46,12 +47,19 @@ pub table Say                                  | text: Literal? {
   insert                                       | `Insert inverses`
   commute                                      | `Swap far crossings`
   slide                                        | `Braid relation`
+  rotate                                       | `Rotate`
+  conjugate                                    | `Conjugate`
+  stabilize                                    | `Stabilize`
+  destabilize                                  | `Destabilize`
   restated                                     | `The same symbols, so no move is made`
   rejected                                     | `Not one move`
   rejected_hint                                | `The two lines may still be the same braid.`
+  rejected_link_hint                           | `The closures may still be the same link.`
+  lacks_strand(line: Int, strands: Int)        | `This move needs more strands, and line {line} has only {strands, plural, one {# strand} other {# strands}}.`
   unchecked                                    | `Not checked until both lines can be read`
   no_steps                                     | `Write one word below another, and the step between them will be checked.`
   shown_equal(first: Int, last: Int, moves: Int) | `Lines {first} and {last} are the same braid, {moves, plural, =0 {with no moves} one {by # move} other {by # moves}}.`
+  shown_same_link(first: Int, from: Int, last: Int, to: Int, moves: Int) | `Line {first} on {from, plural, one {# strand} other {# strands}} and line {last} on {to} close to the same link, by {moves, plural, one {# move} other {# moves}}.`
   gap(from: Int, to: Int)                      | `There's a gap from line {from} to line {to}, so this shows nothing yet, either way.`
 
   // Mistakes in a word.
@@ -144,6 +152,15 @@ pub fn name_of(kind: Kind) -> Text {
     :insert => :insert
     :commute => :commute
     :slide => :slide
+  })
+}
+
+pub fn markov_name(move: MarkovMove) -> Text {
+  say(match move {
+    :rotate => :rotate
+    :conjugate => :conjugate
+    :stabilize => :stabilize
+    :destabilize => :destabilize
   })
 }
 

@@ -54,6 +54,22 @@ test "each move has its own name, and so do the steps that aren't moves" {
   expect tab.texts(css(".step")) == ["Chưa kiểm tra cho đến khi đọc được cả hai dòng"]
 }
 
+test "each Markov move has its own name, and each line's strands go with its number" {
+  tab = open_in_vietnamese("s1 s5\n~ s1 s5 s6\n~ s6 s1 s5\n~ s2 s6 s1 s5 s2'")
+  expect tab.texts(css(".step")) == ["Ổn định hóa", "Xoay vòng", "Liên hợp"]
+  expect tab.texts(css(".conclusion")) == [
+    "Dòng 1 trên 6 sợi và dòng 4 trên 7 sợi đóng lại thành cùng một liên kết, qua 3 phép biến đổi.",
+  ]
+
+  // "This move needs more strands, but line 2 has only 1. The two closures may still be one link."
+  tab.type("Các từ bện", "s1\n~ e\n~ s1 s1'")
+  expect tab.texts(css(".accepted, .step small")) == [
+    "Khử ổn định",
+    "Phép biến đổi này cần thêm sợi, mà dòng 2 chỉ có 1 sợi.",
+    "Hai bện đóng vẫn có thể là cùng một liên kết.",
+  ]
+}
+
 test "each count is in its own place in the sentence" {
   tab = open_in_vietnamese("s1^3 s1' s2^2")
   expect tab.name_of(css(".picture")) == "Một bện gồm 3 sợi với 6 điểm giao"

@@ -158,7 +158,7 @@ proof fn only_slides_agree(upper: Signs, lower: Signs) {
 
 proof fn a_chain_keeps_the_braid(lines: [Line], last: Int) {
   require 1 <= last < lines.size
-  require every step in 0..last { follows(lines[step], lines[step + 1]) }
+  require every step in 0..last { keeps_the_braid(lines[step], lines[step + 1]) }
   claim are_same_braid(lines[0], lines[last])
 
   if last > 1 { a_chain_keeps_the_braid(lines, last - 1) }
