@@ -75,6 +75,7 @@
   "site/src/words.Say.rejected_hint: The two lines may still be the same braid.": "Hai dòng vẫn có thể là cùng một bện.",
   "site/src/words.Say.rejected_link_hint: The closures may still be the same link.": "Hai bện đóng vẫn có thể là cùng một liên kết.",
   "site/src/words.Say.lacks_strand: This move needs more strands, and line {line} has only {strands, plural, one {# strand} other {# strands}}.": "Phép biến đổi này cần thêm sợi, mà dòng {line} chỉ có {strands} sợi.",
+  "site/src/words.Say.lacks_tilde: It would be accepted as a Markov move if this line began with “~”.": "Bước này sẽ được chấp nhận là một phép Markov nếu dòng này bắt đầu bằng dấu “~”.",
   "site/src/words.Say.unchecked: Not checked until both lines can be read": "Chưa kiểm tra cho đến khi đọc được cả hai dòng",
   "site/src/words.Say.no_steps: Write one word below another, and the step between them will be checked.": "Viết một từ bên dưới một từ khác, và bước giữa chúng sẽ được kiểm tra.",
   "site/src/words.Say.shown_equal: Lines {first} and {last} are the same braid, {moves, plural, =0 {with no moves} one {by # move} other {by # moves}}.": "Dòng {first} và dòng {last} là cùng một bện, {moves, plural, =0 {không cần phép biến đổi nào} other {qua # phép biến đổi}}.",

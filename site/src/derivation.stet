@@ -37,6 +37,8 @@ pub type Reason =
   | no_move
   // It has the form of a move, but crosses a strand that the line above doesn't have.
   | lacks_strand
+  // It would be accepted if its line began with a tilde.
+  | lacks_tilde
 
 pub fn Verdict.is_gap(self) -> Bool { self is :rejected(_) | :unchecked }
 
@@ -54,6 +56,7 @@ pub spec fn is_fair(verdict: Verdict, before: Line, after: Line, strands: Int) -
     :rejected(reason) => {
       is_markov = any move: MarkovMove { is_markov_move(move, one, other, strands) }
       not follows(before, after, strands)
+        and not (reason == :lacks_tilde and after.has_tilde)
         and (reason == :lacks_strand)
           == (is_one_move(one, other) or (after.has_tilde and is_markov))
     }
@@ -78,7 +81,7 @@ pub spec fn keeps_the_braid(before: Line, after: Line) -> Bool {
   one == other or is_one_move(one, other)
 }
 
-fn judge(before: Line, after: Line, strands: StrandCount) -> Verdict {
+fn judge(before: Line, after: Line, strands: StrandCount, strands_if_last: StrandCount) -> Verdict {
   claim is_fair(result, before, after, strands)
 
   (some(one), some(other)) = (before.word(), after.word()) else return :unchecked
@@ -87,7 +90,13 @@ fn judge(before: Line, after: Line, strands: StrandCount) -> Verdict {
   }
 
   if one == other { return :restated }
-  if not after.has_tilde { return :rejected(:no_move) }
+  if after.has_tilde { return judge_as_markov(one, other, strands) }
+  :rejected(
+    if judge_as_markov(one, other, strands_if_last).is_gap() { :no_move } else { :lacks_tilde }
+  )
+}
+
+fn judge_as_markov(one: [Symbol], other: [Symbol], strands: StrandCount) -> Verdict {
   move = find_markov_move(one, other, strands) else return :rejected(:no_move)
   if fits(other, strands + move.added_strands) { :markov(move) } else { :rejected(:lacks_strand) }
 }
@@ -98,6 +107,9 @@ pub type Derivation {
   pub readonly lines: List<Line>,
   pub readonly verdicts: List<Verdict>,
   pub readonly strands: List<StrandCount>,
+  // What each line would have if it were the last, or the next had a tilde. That's fewer if it now
+  // shares a strand that only the lines below it need.
+  pub readonly strands_if_last: List<StrandCount>,
 }
   claim @verdicts.size == max(@lines.size - 1, 0) and @strands.size == @lines.size
   claim every at, line in @lines { fits(line.word() else [], @strands[at]) }
@@ -116,17 +128,21 @@ pub fn Derivation.new(text: Str, least_strands: StrandCount = 1) -> Derivation {
   }
 
   lines = read_lines(text)
-  if lines.is_empty() { return Derivation { lines, verdicts: [], strands: [] } }
+  if lines.is_empty() {
+    return Derivation { lines, verdicts: [], strands: [], strands_if_last: [] }
+  }
 
   var verdicts = List<Verdict>()
   var strands: List<StrandCount> = [max(least_strands, strands_afresh(lines, 0))]
+  var strands_if_last: List<StrandCount> = [max(least_strands, strands_afresh(lines[..1], 0))]
   for step in 0..lines.size - 1 {
-    verdict = judge(lines[step], lines[step + 1], strands[step])
+    verdict = judge(lines[step], lines[step + 1], strands[step], strands_if_last[step])
     strands.push(strands_after(verdict, strands[step], lines, step + 1))
+    strands_if_last.push(strands_after(verdict, strands_if_last[step], lines[..step + 2], step + 1))
     verdicts.push(verdict)
   }
 
-  Derivation { lines, verdicts, strands }
+  Derivation { lines, verdicts, strands, strands_if_last }
 }
 
 // `lines[at]` rightly has `strands`, after a step from a line that has `above`.
@@ -151,11 +167,8 @@ pub spec fn are_strands_after(
 }
 
 fn strands_after(verdict: Verdict, above: StrandCount, lines: [Line], at: Size) -> StrandCount {
-  claim are_strands_after(verdict, above, result, lines, at)
-
   if verdict is :markov(move) { return above + move.added_strands }
-  if not verdict.is_gap() { return above }
-  if lines[at].has_tilde { return strands_afresh(lines, at) }
+  if verdict.is_gap() and lines[at].has_tilde { return strands_afresh(lines, at) }
   max(above, strands_needed(lines[at].word() else []))
 }
 

@@ -86,6 +86,15 @@ test "no other move brings in a strand" {
   expect verdicts(text) == ["destabilize", "lacks_strand"] and Derivation(text).strands == [3, 2, 3]
 }
 
+test "a Markov move with no tilde is rejected, and told so just if a tilde would do" {
+  expect verdicts(each("s1 s2\ns2 s1", "s1^3\n= s1^3 s2", "s1 s2\ns1")) == ["lacks_tilde"]
+  expect Derivation("s1^3\n= s1^3 s2").strands == [3, 3]
+  expect verdicts(each("s1 s2\ns2", "s1\ns2 s1 s2'")) == ["rejected"]
+  expect verdicts("s1 s2\ns1\ns3") == ["lacks_tilde", "rejected"]
+  expect verdicts("s3\ns1 s2\ns1") == ["rejected", "rejected"]
+  expect Derivation("s1 s2\ns1", least_strands: 4).verdicts == [:rejected(:no_move)]
+}
+
 test "after a gap a tilde starts afresh, and any other line keeps the strands above or adds more" {
   expect Derivation("s5\n~ s1\n= s2\n~ s1^2\n~ s1^2 s2\n= e\n= s4").strands == [6, 3, 3, 2, 3, 3, 5]
   expect Derivation("s1\n~ x\ns2", least_strands: 7).strands == [7, 3, 3]

@@ -145,6 +145,7 @@ view Rejection(
       if reason == :lacks_strand {
         <small>{say(:lacks_strand(above.number, strands))}</small>" "
       }
+      if reason == :lacks_tilde { <small>{say(:lacks_tilde)}</small>" " }
       <small>
         {say(if below.has_tilde { :rejected_link_hint } else { :rejected_hint })}
       </small>

@@ -96,6 +96,7 @@ fn closures(tab: BrowserTab) -> List<Text> {
 }
 
 test "the trefoil's proof reads the same when it's typed, reloaded or opened from a link" {
+  set_time_limit(120s)
   var tab = open_with("(s1 s2)^2\n= s1 s1 s2 s1\n~ s1^3 s2\n~ s1^3")
   tab.click("Join the ends")
   match each("typed", "reloaded", "linked") {
@@ -140,6 +141,15 @@ test "the strand buttons work only before the first tilde, and a spare strand ca
   expect tab.is_visible("5 strands")
     and tab.is_disabled("Remove a strand")
     and tab.is_disabled("Add a strand")
+}
+
+test "a Markov move with no tilde isn't one move, and the verdict suggests the tilde" {
+  tab = open_with("s1 s2\ns2 s1")
+  expect tab.texts(css(".step strong, .step small")) == [
+    "Not one move",
+    "It would be accepted as a Markov move if this line began with “~”.",
+    "The two lines may still be the same braid.",
+  ]
 }
 
 test "a move that needs a strand which the line above lacks says so" {

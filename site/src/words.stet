@@ -56,6 +56,7 @@ pub table Say                                  | text: Literal? {
   rejected_hint                                | `The two lines may still be the same braid.`
   rejected_link_hint                           | `The closures may still be the same link.`
   lacks_strand(line: Int, strands: Int)        | `This move needs more strands, and line {line} has only {strands, plural, one {# strand} other {# strands}}.`
+  lacks_tilde                                  | `It would be accepted as a Markov move if this line began with “~”.`
   unchecked                                    | `Not checked until both lines can be read`
   no_steps                                     | `Write one word below another, and the step between them will be checked.`
   shown_equal(first: Int, last: Int, moves: Int) | `Lines {first} and {last} are the same braid, {moves, plural, =0 {with no moves} one {by # move} other {by # moves}}.`

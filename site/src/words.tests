@@ -31,7 +31,9 @@ test "a search that fails claims nothing, and leaves the gap as it was" {
   tab.click(look)
 
   // "A quick search hasn't found a way. That doesn't show that there's no way."
+  // Before that, "This step will be accepted as a Markov move if this line begins with ~."
   expect tab.texts(css(".step small")) == [
+    "Bước này sẽ được chấp nhận là một phép Markov nếu dòng này bắt đầu bằng dấu “~”.",
     "Hai dòng vẫn có thể là cùng một bện.",
     "Lần tìm nhanh chưa thấy cách nào. Điều đó không chứng tỏ là không có cách.",
   ]
