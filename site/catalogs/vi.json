@@ -98,10 +98,11 @@
   "site/src/words.Say.reaches_out: The selection has no rewrite by itself, but it does with its neighbors.": "Riêng phần đã chọn thì không viết lại được, nhưng cùng các ký hiệu kề bên thì được.",
   "site/src/words.Say.no_rewrites: No relation rewrites these symbols. Inserting a pair of inverses may help.": "Không hệ thức nào viết lại được các ký hiệu này. Hãy thử chèn một cặp nghịch đảo.",
   "site/src/words.Say.choose_rewrite: {count, plural, one {There is # rewrite. Choose it} other {There are # rewrites. Choose one}} to write the next line.": "Có {count} cách viết lại. Hãy chọn để viết dòng tiếp theo.",
-  "site/src/words.Say.empty_word: This is the identity, e. The only move is to insert a pair of inverses.": "Đây là phần tử đơn vị e. Phép biến đổi duy nhất là chèn một cặp nghịch đảo.",
+  "site/src/words.Say.empty_word: This is the identity, e. The only move is to insert a pair of inverses, apart from the Markov moves.": "Đây là phần tử đơn vị e. Ngoài các phép Markov, phép biến đổi duy nhất là chèn một cặp nghịch đảo.",
   "site/src/words.Say.span: symbols {first}–{last}": "ký hiệu {first}–{last}",
   "site/src/words.Say.insert_before: Insert before": "Chèn trước",
   "site/src/words.Say.insert_after: Insert after": "Chèn sau",
+  "site/src/words.Say.markov_moves: Markov moves": "Các phép Markov",
   "site/src/words.Say.undo: Undo": "Hoàn tác",
   "site/src/words.Say.redo: Redo": "Làm lại",
   "site/src/words.Say.search: Look for the missing moves": "Tìm các bước còn thiếu",

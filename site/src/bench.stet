@@ -3,21 +3,23 @@ import icons { Icon }
 import widgets/menus
 import ./braid { Symbol, max_crossings }
 import ./joining
+import ./markov_offers { Ends, markov_menu }
 import ./moves { Move }
 import ./notebook
 import ./offers { insertions, offers }
 import ./selection
-import ./spelling { printed }
+import ./spelling { printed, printed_symbol }
 import ./strip { Strip }
 import ./thumbnail { Thumbnail }
 import ./weave { Weave }
-import ./words { name_of, say }
+import ./words { markov_name, name_of, say }
 
 pub view Bench() {
   <section class="bench panel" aria-label={say(:rewrite)} tabindex="-1">
     <header>
       <h2>{say(:rewrite)}</h2>
       <Strip word={notebook.word else []}/>
+      <MarkovMenu/>
       <button
         class="ghost icon small"
         aria-label={say(:clear_selection)}
@@ -86,6 +88,25 @@ view InsertMenu(label: Str, word: [Symbol], at: Size) {
       </menus.MenuItem>
     }
   </menus.Menu>
+}
+
+view MarkovMenu() {
+  live offered = markov_menu(notebook.derivation, notebook.position)
+
+  <menus.Menu class="ghost small" disabled={@offered.is_empty()}>
+    view label() { {say(:markov_moves)}<Icon name={icons.chevron_down}/> }
+    for nth, offer in @offered key nth {
+      <menus.MenuItem on.click={notebook.continue_by_markov(offer.next)}>
+        "{markov_name(offer.move)} "
+        <span class="math">"{around_w(offer.from)} → {around_w(offer.to)}"</span>
+      </menus.MenuItem>
+    }
+  </menus.Menu>
+}
+
+// The rest of the word is just "w", so that an item is short however long the word is.
+fn around_w(ends: Ends) -> Text {
+  (ends.head.map(printed_symbol) + ["w"] + ends.tail.map(printed_symbol)).join(" ")
 }
 
 // The new symbols stay selected, to show what has changed.

@@ -104,3 +104,69 @@ test "rewrites and typing can be undone and redone" {
   tab.click("Undo")
   expect tab.value("Braid words").contains("full twist") and tab.is_disabled("Undo")
 }
+
+fn choose_markov(tab: BrowserTab, item: Str) {
+  tab.click("Markov moves")
+  tab.click(role(:menuitem, item))
+}
+
+test "a Markov move needs no selection, and its line is one step for Undo" {
+  tab = open_with("s1^3 s2")
+  choose_markov(tab, "Destabilize w σ₂ → w")
+  expect tab.value("Braid words") == "s1^3 s2\n~ s1 s1 s1" and tab.is_visible("2 strands")
+  expect tab.texts(css(".step")) == ["Destabilize"]
+  tab.click("Undo")
+  expect tab.value("Braid words") == "s1^3 s2"
+}
+
+test "the Markov menu has just the moves that are legal and within the limits" {
+  tab = open_with("s1^300")
+  expect tab.is_disabled("Markov moves")
+  tab.type("Braid words", "s1 s2 s1")
+  tab.click("Markov moves")
+  expect tab.texts(css("[role=menuitem]")) == [
+    "Rotate σ₁ w → w σ₁",
+    "Rotate w σ₁ → σ₁ w",
+    "Stabilize w → w σ₃",
+    "Stabilize w → w σ₃⁻¹",
+    "Conjugate w → σ₁ w σ₁⁻¹",
+    "Conjugate w → σ₁⁻¹ w σ₁",
+    "Conjugate w → σ₂ w σ₂⁻¹",
+    "Conjugate w → σ₂⁻¹ w σ₂",
+  ]
+}
+
+test "a line that's stabilized keeps a strand that only the line below needed" {
+  tab = open_with("s1\n= s1 s2 s2^-1")
+  for _ in 0..2 {
+    tab.click("Previous line")
+    expect tab.is_visible("3 strands")
+    choose_markov(tab, "Stabilize w → w σ₃")
+    expect tab.value("Braid words") == "s1\n~ s1 s3\n= s1 s2 s2^-1"
+    expect tab.texts(css(".accepted")) == ["Stabilize"] and tab.is_visible("4 strands")
+    tab.reload()
+  }
+}
+
+test "the insertions on offer are those of the line's own strands" {
+  tab = open_with("s1^3 s2\n~ s1^3")
+  select(tab, 1, 1)
+  tab.click("Insert before")
+  expect tab.texts(css("[role=menuitem]")) == ["σ₁ σ₁⁻¹", "σ₁⁻¹ σ₁"]
+}
+
+test "the Markov menu fits a phone in either language, even at its longest" {
+  set_time_limit(120s)
+  tab = open_with(each("s1^3 s2\n~ s1^3", "s11' s10 s11"))
+  label = each("Markov moves", "Các phép Markov")
+  if label != "Markov moves" { tab.click("Tiếng Việt") }
+  tab.resize(390, 800)
+  tab.tap(label)
+  menu = tab.bounding_box(css("[role=menu]"))
+  expect menu.x >= 0.0 and menu.x + menu.width <= 390.0
+  expect menu.y >= 0.0 and menu.y + menu.height <= 800.0
+  expect not tab.overflows_horizontally(css("html"))
+    and not tab.overflows_horizontally(css("[role=menu]"))
+  tab.tap(css("[role=menuitem]:last-child"))
+  expect tab.count(css(".near-verdict .accepted")) == 1
+}

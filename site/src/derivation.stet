@@ -350,8 +350,10 @@ pub spec fn share_a_byte(source: Span, range: Span, offset: Int) -> Bool {
   start < end and range.start < range.end and start < range.end and range.start < end
 }
 
-// The whole text, with a new line for each of `words` just below this one.
-pub fn Line.followed_by(self, words: [List<Symbol>], text: Str) -> Text {
-  added = words.map(word => "\n= {typed(word)}").join("")
+pub data NewLine { word: List<Symbol>, has_tilde: Bool = false }
+
+// The whole text, with `lines` just below this one.
+pub fn Line.followed_by(self, lines: [NewLine], text: Str) -> Text {
+  added = lines.map(it => "\n{if it.has_tilde { "~" } else { "=" }} {typed(it.word)}").join("")
   "{text[..@span.end]}{added}{text[@span.end..]}"
 }

@@ -158,18 +158,19 @@ test "each line with something on it is read, in order, and knows where it is" (
 
 test "words that are written below a line read back there, and leave the other lines alone" (
   rows: List<(Content, Bool)>,
-  sketches: List<Sketch>,
+  sketches: List<(Sketch, Bool)>,
   pick: u8,
 ) {
-  (text, words) = (text_of(rows), sketches.map(word_of))
+  text = text_of(rows)
+  added = sketches.map(((sketch, has_tilde)) => NewLine { word: word_of(sketch), has_tilde })
   lines = Derivation(text).lines
   if lines.is_empty() { return }
 
   at = Int(pick) % lines.size
-  (before, after) = (readings(text), readings(lines[at].followed_by(words, text)))
+  (before, after) = (readings(text), readings(lines[at].followed_by(added, text)))
   expect after.map(it => it.1)
     == before[..at + 1].map(it => it.1)
-      + words.map(it => typed(it))
+      + added.map(it => typed(it.word))
       + before[at + 1..].map(it => it.1)
 }
 

@@ -2,9 +2,10 @@
 import browser
 import extra/code_view
 import ./braid { StrandCount, Symbol, max_strands, strands_needed }
-import ./derivation { Derivation, Line, end_of_run, strands_afresh }
+import ./derivation { Derivation, Line, NewLine, end_of_run, strands_afresh }
 import ./examples { Example }
 import ./journal { Draft, Edit, Journal }
+import ./markov_offers { with_markov_line }
 import ./notation { Span }
 import ./words { say }
 import ./weave { Weave }
@@ -66,12 +67,21 @@ pub fn continue_with(next: List<Symbol>) {
     return show_line(below.number)
   }
 
-  write_below(current, [next])
+  write_below(current, [NewLine { word: next }])
+}
+
+// The same for a Markov move, whose line needs a tilde.
+pub fn continue_by_markov(next: List<Symbol>) {
+  if @derivation.lines.get(@position + 1) is some(below) and below.has_tilde and below.word() == next {
+    return show_line(below.number)
+  }
+
+  change_to(with_markov_line(@draft, @derivation, @position, next))
 }
 
 // Shows the first of the new lines.
-pub fn write_below(above: Line, words: [List<Symbol>]) {
-  text = above.followed_by(words, @draft.text)
+pub fn write_below(above: Line, lines: [NewLine]) {
+  text = above.followed_by(lines, @draft.text)
   change_to(Draft { ..@draft, text, caret_line: above.number + 1 })
 }
 

@@ -1,7 +1,7 @@
 // The derivation as it has been read: each line's symbols, and the verdict on each step.
 import icons { Icon }
 import ./braid { StrandCount, Symbol, shared_ends }
-import ./derivation { Line, Reason, Verdict }
+import ./derivation { Line, NewLine, Reason, Verdict }
 import ./notebook
 import ./search { bridge }
 import ./spelling { printed }
@@ -130,7 +130,7 @@ view Rejection(
 
   fn fill_gap() {
     match bridge(one, other) {
-      some(words) => notebook.write_below(above, words)
+      some(words) => notebook.write_below(above, words.map(word => NewLine { word }))
       none => @searched_in_vain = (one, other)
     }
   }

@@ -84,10 +84,11 @@ pub table Say                                  | text: Literal? {
   reaches_out                                  | `The selection has no rewrite by itself, but it does with its neighbors.`
   no_rewrites                                  | `No relation rewrites these symbols. Inserting a pair of inverses may help.`
   choose_rewrite(count: Int)                   | `{count, plural, one {There is # rewrite. Choose it} other {There are # rewrites. Choose one}} to write the next line.`
-  empty_word                                   | `This is the identity, e. The only move is to insert a pair of inverses.`
+  empty_word                                   | `This is the identity, e. The only move is to insert a pair of inverses, apart from the Markov moves.`
   span(first: Int, last: Int)                  | `symbols {first}–{last}`
   insert_before                                | `Insert before`
   insert_after                                 | `Insert after`
+  markov_moves                                 | `Markov moves`
   undo                                         | `Undo`
   redo                                         | `Redo`
 
