@@ -10,17 +10,21 @@ pub data Ends { head: List<Symbol> = [], tail: List<Symbol> = [] }
 // `next` is the word with the ends `to` in place of the ends `from`.
 pub data MarkovOffer { move: MarkovMove, from: Ends, to: Ends, next: List<Symbol> }
 
-// The Markov moves by a single symbol.
-pub fn markov_offers(word: [Symbol], strands: StrandCount) -> List<MarkovOffer> {
+// The Markov moves by a single symbol that leave the word no longer than `longest`.
+pub fn markov_offers(
+  word: [Symbol],
+  strands: StrandCount,
+  longest: Int = max_crossings,
+) -> List<MarkovOffer> {
   claim every offer in result {
     is_markov_move(offer.move, word, offer.next, strands)
       and fits(offer.next, strands + offer.move.added_strands)
       and offer.next != word
-      and offer.next.size <= max_crossings
+      and offer.next.size <= longest
   }
 
   candidates(word, strands).filter(offer => {
-    offer.next.size <= max_crossings
+    offer.next.size <= longest
       and offer.next != word
       and fits(offer.next, strands + offer.move.added_strands)
       and find_markov_move(word, offer.next, strands) == offer.move

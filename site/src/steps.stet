@@ -1,9 +1,9 @@
 // The derivation as it has been read: each line's symbols, and the verdict on each step.
 import icons { Icon }
 import ./braid { StrandCount, Symbol, shared_ends }
-import ./derivation { Line, NewLine, Reason, Verdict }
+import ./derivation { Line, Reason, Verdict }
 import ./notebook
-import ./search { bridge }
+import ./search { Braid, Gap, missing_lines }
 import ./spelling { printed }
 import ./words { explain, markov_name, name_of, say }
 
@@ -30,7 +30,7 @@ pub view Steps() {
               verdict={verdict}
               before={@lines[position - 1]}
               after={line}
-              strands={notebook.derivation.strands[position - 1]}
+              strands={strands_across(position - 1)}
             />
           }
           <LineButton line={line} is_current={position == notebook.position}/>
@@ -65,7 +65,7 @@ pub view NearVerdict() {
         verdict={verdict}
         before={notebook.derivation.lines[step]}
         after={line}
-        strands={notebook.derivation.strands[step]}
+        strands={strands_across(step)}
       />
     }
   </div>
@@ -87,8 +87,11 @@ view LineButton(line: Line, is_current: Bool) {
   </button>
 }
 
-// `strands` is the number that `before` has.
-view Step(verdict: Verdict, before: Line, after: Line, strands: StrandCount) {
+fn strands_across(step: Int) -> (StrandCount, StrandCount) {
+  (notebook.derivation.strands[step], notebook.derivation.strands[step + 1])
+}
+
+view Step(verdict: Verdict, before: Line, after: Line, strands: (StrandCount, StrandCount)) {
   live one = before.word() else []
   live other = after.word() else []
 
@@ -104,37 +107,28 @@ view Step(verdict: Verdict, before: Line, after: Line, strands: StrandCount) {
       <Icon name={icons.check}/>
       <p><strong>{markov_name(move)}</strong></p>
     </div>
-    :rejected(reason) => <Rejection
-      reason={reason}
-      above={before}
-      below={after}
-      strands={strands}
-      one={@one}
-      other={@other}
-    />
+    :rejected(reason) => {
+      (from, to) =
+        (Braid { word: @one, strands: strands.0 }, Braid { word: @other, strands: strands.1 })
+      <Rejection reason={reason} above={before} gap={Gap { from, to, has_tilde: after.has_tilde }}/>
+    }
     :restated => <div class="step"><Icon name={icons.equal}/><p>{say(:restated)}</p></div>
     :unchecked => <div class="step"><Icon name={icons.ellipsis}/><p>{say(:unchecked)}</p></div>
   }
 }
 
 // A question mark, and not a cross, since all that's known is that a step is missing.
-view Rejection(
-  reason: Reason,
-  above: Line,
-  below: Line,
-  strands: StrandCount,
-  one: List<Symbol>,
-  other: List<Symbol>,
-) {
-  var searched_in_vain: (List<Symbol>, List<Symbol>)? = none
+view Rejection(reason: Reason, above: Line, gap: Gap) {
+  var searched_in_vain: Gap? = none
 
   fn fill_gap() {
-    match bridge(one, other) {
-      some(words) => notebook.write_below(above, words.map(word => NewLine { word }))
-      none => @searched_in_vain = (one, other)
+    match missing_lines(gap) {
+      some(lines) => notebook.write_below(above, lines)
+      none => @searched_in_vain = gap
     }
   }
 
+  (one, other) = (gap.from.word, gap.to.word)
   (head, tail) = shared_ends(one, other)
 
   <div class="step rejected">
@@ -143,15 +137,15 @@ view Rejection(
       <strong>{say(:rejected)}</strong>
       <Change from={one[head..one.size - tail]} to={other[head..other.size - tail]}/>
       if reason == :lacks_strand {
-        <small>{say(:lacks_strand(above.number, strands))}</small>" "
+        <small>{say(:lacks_strand(above.number, gap.from.strands))}</small>" "
       }
       if reason == :lacks_tilde { <small>{say(:lacks_tilde)}</small>" " }
       <small>
-        {say(if below.has_tilde { :rejected_link_hint } else { :rejected_hint })}
+        {say(if gap.has_tilde { :rejected_link_hint } else { :rejected_hint })}
       </small>
       " "
       <span role="status">
-        if @searched_in_vain == (one, other) {
+        if @searched_in_vain == gap {
           <small>{say(:search_failed)}</small>
         } else {
           <button class="link" on.click={fill_gap()}>{say(:search)}</button>

@@ -152,6 +152,27 @@ test "a Markov move with no tilde isn't one move, and the verdict suggests the t
   ]
 }
 
+test "the missing moves into a tilde may be Markov moves" {
+  (text, from, to) = each(("(s1 s2)^2\n~ s1^3", 3, 2), ("s1 s2^-1 s3\n~ e", 4, 1))
+  tab = open_with(text)
+  tab.click(look)
+  expect tab.texts(css(".conclusion"))
+    == ["Line 1 on {from} strands and line 4 on {to} close to the same link, by 3 moves."]
+}
+
+test "a search for Markov moves that fails claims nothing, and is offered again for other strands" {
+  set_time_limit(120s)
+  tab = open_with("s1^3\n~ s1^-3")
+  tab.click(look)
+  expect tab.value("Braid words") == "s1^3\n~ s1^-3"
+  expect tab.texts(css(".step small")) == [
+    "The closures may still be the same link.",
+    "A short search found no way across. That doesn't show that there is none.",
+  ]
+  for button in ["Previous line", "Add a strand"] { tab.click(button) }
+  expect tab.is_visible(look)
+}
+
 test "a move that needs a strand which the line above lacks says so" {
   tab = open_with("s1^3 s2\n~ s1^3\n= s1^3 s2 s2^-1")
   expect tab.has_text(
