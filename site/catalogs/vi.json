@@ -120,8 +120,10 @@
   "site/src/words.Say.torus: Torus link T(4, 6)": "Liên kết xuyến T(4, 6)",
   "site/src/words.Say.full_twist: A full twist is two half twists": "Một vòng xoắn là hai nửa vòng",
   "site/src/words.Say.conjugates: Neighbors are conjugate": "Hai phần tử sinh kề nhau thì liên hợp",
+  "site/src/words.Say.two_trefoils: Two braids close to the trefoil": "Hai bện cùng đóng thành nút ba lá",
   "site/src/words.Say.untangle: Puzzle: untangle it in 4 moves": "Câu đố: gỡ rối trong 4 bước",
   "site/src/words.Say.pass_through: Puzzle: pass a twist in 4 moves": "Câu đố: dời chỗ xoắn trong 4 bước",
+  "site/src/words.Say.drop_a_strand: Puzzle: drop a strand in 4 moves": "Câu đố: bớt một sợi trong 4 bước",
   "site/src/words.Say.previous_line: Previous line": "Dòng trước",
   "site/src/words.Say.next_line: Next line": "Dòng sau",
   "site/src/words.Say.earlier_work: Earlier work": "Bài đã làm",
@@ -142,7 +144,7 @@
   "site/src/words.Say.help_inverse: The inverse, in which it passes under.": "Phần tử nghịch đảo: sợi ấy luồn xuống dưới.",
   "site/src/words.Say.help_power: Powers and groups, which are expanded into single crossings.": "Lũy thừa và dấu ngoặc, được khai triển thành từng điểm giao.",
   "site/src/words.Say.help_identity: The identity, which has no crossings.": "Phần tử đơn vị, không có điểm giao nào.",
-  "site/src/words.Say.help_comment: A comment. A line may also start with “=”.": "Chú thích. Một dòng cũng có thể bắt đầu bằng dấu “=”.",
+  "site/src/words.Say.help_comment: A comment. A line may also start with “=”, or with “~” for a Markov move.": "Chú thích. Một dòng cũng có thể bắt đầu bằng dấu “=”, hoặc dấu “~” để dùng phép Markov.",
   "site/src/words.Say.help_moves: The permitted moves": "Các phép biến đổi được phép",
   "site/src/words.Say.help_steps: A step is accepted if it makes just one of these moves, in one place and in either direction. A step that isn't accepted may only need more lines.": "Một bước được chấp nhận nếu nó dùng đúng một phép dưới đây, tại một chỗ, theo chiều nào cũng được. Bước chưa được chấp nhận có thể chỉ cần thêm vài dòng.",
   "site/src/words.Say.help_cancel: A symbol and its inverse, in either order, can be cancelled or inserted.": "Có thể khử hoặc chèn một ký hiệu cùng nghịch đảo của nó, theo thứ tự nào cũng được.",
@@ -150,6 +152,11 @@
   "site/src/words.Say.help_slide: The numbers are neighbors. With inverses, σᵢᵃ σⱼᵇ σᵢᶜ = σⱼᶜ σᵢᵇ σⱼᵃ holds for signs a, b and c unless they alternate.": "Hai chỉ số kề nhau. Khi có nghịch đảo, σᵢᵃ σⱼᵇ σᵢᶜ = σⱼᶜ σᵢᵇ σⱼᵃ đúng với các dấu a, b, c, trừ khi chúng đan dấu.",
   "site/src/words.Say.help_closure: Closing a braid": "Đóng một bện",
   "site/src/words.Say.help_linking: Each row's end is joined to its own start. The linking number of two loops is half the sum of the signs where they cross each other. A generator is right-handed and counts +1, and an inverse counts −1.": "Điểm cuối của mỗi hàng được nối với điểm đầu của chính hàng đó. Số liên kết của hai vòng bằng nửa tổng các dấu tại những chỗ chúng giao nhau. Phần tử sinh cho điểm giao dương, tính là +1, còn nghịch đảo tính là −1.",
+  "site/src/words.Say.help_tilde: Start a line with ~, ∼ or \\sim to claim that it closes to the same link as the line above. That step may be one of the moves above, or one of these. A and B are any nonempty words, and w is any word.": "Hãy bắt đầu một dòng bằng ~, ∼ hoặc \\sim để khẳng định rằng nó đóng lại thành cùng một liên kết với dòng trên. Bước đó có thể là một phép ở trên, hoặc một phép dưới đây. A và B là các từ khác rỗng bất kỳ, còn w là một từ bất kỳ.",
+  "site/src/words.Say.help_rotate: The start of the word goes around the closure to its end.": "Phần đầu của từ đi vòng theo bện đóng về cuối từ.",
+  "site/src/words.Say.help_conjugate: A word goes on one end and its inverse on the other, or both come off. It can only cross strands that are already there.": "Thêm một từ vào một đầu và nghịch đảo của nó vào đầu kia, hoặc bỏ cả hai đi. Từ đó chỉ được dùng các sợi đã có.",
+  "site/src/words.Say.help_stabilize: A braid on n strands gets one more, which crosses the last just once, with either sign.": "Bện có n sợi được thêm một sợi, giao với sợi cuối đúng một lần, với dấu nào cũng được.",
+  "site/src/words.Say.help_destabilize: Exactly the reverse, so w can't touch the last strand. No other moves change the number of strands, and the strand buttons work only before the first “~”.": "Đúng là phép ngược lại, nên w không được chạm đến sợi cuối. Không phép nào khác làm thay đổi số sợi, và các nút thêm bớt sợi chỉ dùng được trước dấu “~” đầu tiên.",
   "document: Braid Word Viewer": "Trình xem từ bện",
   "text: Your changes couldn't be saved on this device.": "Không lưu được các thay đổi trên thiết bị này.",
   "text: Enter the year in full.": "Hãy nhập đầy đủ năm.",

@@ -3,19 +3,21 @@ import ./words { Say, say }
 
 pub type Kind = link | derivation | puzzle
 
-pub table Example | kind: Kind  | title: Say    | words: Str {
-  trefoil         | :link       | :trefoil      | "s1^3"
-  figure_eight    | :link       | :figure_eight | "(s1 s2^-1)^2"
-  hopf            | :link       | :hopf         | "s1^2"
-  solomon         | :link       | :solomon      | "s1^4"
-  whitehead       | :link       | :whitehead    | "(s1 s2^-1)^2 s1"
-  borromean       | :link       | :borromean    | "(s1 s2^-1)^3"
-  turks_head      | :link       | :turks_head   | "(s1 s2^-1)^7"
-  torus           | :link       | :torus        | "(s1 s2 s3)^6"
-  full_twist      | :derivation | :full_twist   | "(s1 s2)^3\n= s1 s2 s1 s1 s2 s1\n= (s1 s2 s1)^2"
-  conjugates      | :derivation | :conjugates   | "(s1 s2) s1 (s1 s2)^-1\n= s2 s1 s2 s2^-1 s1^-1\n= s2 s1 s1^-1\n= s2"
-  untangle        | :puzzle     | :untangle     | "s1 s2 s1 s2^-1 s1^-1 s2^-1\n= e"
-  pass_through    | :puzzle     | :pass_through | "s1 s2^2 s1^-1\n= s2^-1 s1^2 s2"
+pub table Example | kind: Kind  | title: Say     | words: Str {
+  trefoil         | :link       | :trefoil       | "s1^3"
+  figure_eight    | :link       | :figure_eight  | "(s1 s2^-1)^2"
+  hopf            | :link       | :hopf          | "s1^2"
+  solomon         | :link       | :solomon       | "s1^4"
+  whitehead       | :link       | :whitehead     | "(s1 s2^-1)^2 s1"
+  borromean       | :link       | :borromean     | "(s1 s2^-1)^3"
+  turks_head      | :link       | :turks_head    | "(s1 s2^-1)^7"
+  torus           | :link       | :torus         | "(s1 s2 s3)^6"
+  full_twist      | :derivation | :full_twist    | "(s1 s2)^3\n= s1 s2 s1 s1 s2 s1\n= (s1 s2 s1)^2"
+  conjugates      | :derivation | :conjugates    | "(s1 s2) s1 (s1 s2)^-1\n= s2 s1 s2 s2^-1 s1^-1\n= s2 s1 s1^-1\n= s2"
+  two_trefoils    | :derivation | :two_trefoils  | "(s1 s2)^2\n= s1 s1 s2 s1\n~ s1^3 s2\n~ s1^3"
+  untangle        | :puzzle     | :untangle      | "s1 s2 s1 s2^-1 s1^-1 s2^-1\n= e"
+  pass_through    | :puzzle     | :pass_through  | "s1 s2^2 s1^-1\n= s2^-1 s1^2 s2"
+  drop_a_strand   | :puzzle     | :drop_a_strand | "s1 s2^2\n~ s1^2"
 }
 
 pub fn Example.text(self) -> Text { "# {say(@title)}\n{@words}" }

@@ -29,6 +29,16 @@ pub view Help(on.close) {
     <SampleMove line="s1 s2 s1" rule={say(:help_slide)}/>
     <h2>{say(:help_closure)}</h2>
     <p>{say(:help_linking)}</p>
+    <h2>{say(:markov_moves)}</h2>
+    <p>{say(:help_tilde)}</p>
+    <MarkovRule name={say(:rotate)} formula="A B ~ B A" rule={say(:help_rotate)}/>
+    <MarkovRule name={say(:conjugate)} formula="w ~ A w A⁻¹" rule={say(:help_conjugate)}/>
+    <MarkovRule name={say(:stabilize)} formula="w ~ w σₙ, w ~ w σₙ⁻¹" rule={say(:help_stabilize)}/>
+    <MarkovRule
+      name={say(:destabilize)}
+      formula="w σₙ ~ w, w σₙ⁻¹ ~ w"
+      rule={say(:help_destabilize)}
+    />
   </dialog.Dialog>
 }
 
@@ -52,4 +62,10 @@ view SampleMove(line: Str, rule: Str) {
       {rule}
     </p>
   </div>
+}
+
+view MarkovRule(name: Str, formula: Str, rule: Str) {
+  <p class="markov-rule">
+    <strong>{name}</strong>" "<span class="math">{formula}</span><br/>{rule}
+  </p>
 }

@@ -30,7 +30,9 @@ live drawn_word: List<Symbol> = match @line {
   none => []
 }
 
-pub live strands = max(@derivation.strands.get(@position) else @draft.least_strands, strands_needed(@drawn_word))
+pub live strands =
+  max(@derivation.strands.get(@position) else @draft.least_strands, strands_needed(@drawn_word))
+
 pub live weave = Weave(@drawn_word, @strands)
 
 // Only the lines before the first tilde can be given spare strands.
@@ -72,7 +74,9 @@ pub fn continue_with(next: List<Symbol>) {
 
 // The same for a Markov move, whose line needs a tilde.
 pub fn continue_by_markov(next: List<Symbol>) {
-  if @derivation.lines.get(@position + 1) is some(below) and below.has_tilde and below.word() == next {
+  if @derivation.lines.get(@position + 1) is some(below)
+      and below.has_tilde
+      and below.word() == next {
     return show_line(below.number)
   }
 

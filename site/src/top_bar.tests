@@ -39,6 +39,17 @@ test "each puzzle can be solved in as many moves as it says" {
   expect tab.texts(css(".conclusion")) == ["Lines 2 and 6 are the same braid, by 4 moves."]
 }
 
+test "the trefoil's proof is accepted, and its puzzle can be solved in as many moves as it says" {
+  tab = open_tab("/")
+  choose(tab, "Two braids close to the trefoil")
+  expect tab.texts(css(".conclusion"))
+    == ["Line 2 on 3 strands and line 5 on 2 close to the same link, by 3 moves."]
+  choose(tab, "Puzzle: drop a strand in 4 moves")
+  tab.click("Look for the missing moves")
+  expect tab.texts(css(".conclusion"))
+    == ["Line 2 on 3 strands and line 6 on 2 close to the same link, by 4 moves."]
+}
+
 test "an example drops the spare strands, and Undo brings back the work that it replaced" {
   tab = open_with("s1 s2")
   tab.click("Add a strand")
@@ -56,6 +67,14 @@ test "the help sheet shows each move, and every spelling in it can be read" {
   tab.click("Close")
   tab.type("Braid words", spellings.join("\n"))
   expect tab.count(css(".line .math")) == 9 and tab.count(css(".line .mistake")) == 0
+}
+
+test "the help sheet explains the tilde and each Markov move" {
+  tab = open_tab("/")
+  tab.click("Help")
+  expect tab.has_text(css(".help"), `Start a line with ~, ∼ or \sim to claim`)
+  expect tab.texts(css(".markov-rule strong"))
+    == ["Rotate", "Conjugate", "Stabilize", "Destabilize"]
 }
 
 test "the page can be read in Vietnamese, and the work comes along" {

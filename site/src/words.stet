@@ -110,8 +110,10 @@ pub table Say                                  | text: Literal? {
   torus                                        | `Torus link T(4, 6)`
   full_twist                                   | `A full twist is two half twists`
   conjugates                                   | `Neighbors are conjugate`
+  two_trefoils                                 | `Two braids close to the trefoil`
   untangle                                     | `Puzzle: untangle it in 4 moves`
   pass_through                                 | `Puzzle: pass a twist in 4 moves`
+  drop_a_strand                                | `Puzzle: drop a strand in 4 moves`
   previous_line                                | `Previous line`
   next_line                                    | `Next line`
 
@@ -136,7 +138,7 @@ pub table Say                                  | text: Literal? {
   help_inverse                                 | `The inverse, in which it passes under.`
   help_power                                   | `Powers and groups, which are expanded into single crossings.`
   help_identity                                | `The identity, which has no crossings.`
-  help_comment                                 | `A comment. A line may also start with “=”.`
+  help_comment                                 | `A comment. A line may also start with “=”, or with “~” for a Markov move.`
   help_moves                                   | `The permitted moves`
   help_steps                                   | `A step is accepted if it makes just one of these moves, in one place and in either direction. A step that isn't accepted may only need more lines.`
   help_cancel                                  | `A symbol and its inverse, in either order, can be cancelled or inserted.`
@@ -144,6 +146,11 @@ pub table Say                                  | text: Literal? {
   help_slide                                   | `The numbers are neighbors. With inverses, σᵢᵃ σⱼᵇ σᵢᶜ = σⱼᶜ σᵢᵇ σⱼᵃ holds for signs a, b and c unless they alternate.`
   help_closure                                 | `Closing a braid`
   help_linking                                 | `Each row's end is joined to its own start. The linking number of two loops is half the sum of the signs where they cross each other. A generator is right-handed and counts +1, and an inverse counts −1.`
+  help_tilde                                   | `Start a line with ~, ∼ or \sim to claim that it closes to the same link as the line above. That step may be one of the moves above, or one of these. A and B are any nonempty words, and w is any word.`
+  help_rotate                                  | `The start of the word goes around the closure to its end.`
+  help_conjugate                               | `A word goes on one end and its inverse on the other, or both come off. It can only cross strands that are already there.`
+  help_stabilize                               | `A braid on n strands gets one more, which crosses the last just once, with either sign.`
+  help_destabilize                             | `Exactly the reverse, so w can't touch the last strand. No other moves change the number of strands, and the strand buttons work only before the first “~”.`
 }
 
 pub Say is translated
