@@ -113,6 +113,7 @@ pub type Derivation {
 }
   claim @verdicts.size == max(@lines.size - 1, 0) and @strands.size == @lines.size
   claim every at, line in @lines { fits(line.word() else [], @strands[at]) }
+  claim every at in 0..end_of_run(@lines, 0) { @strands[at] == @strands[0] }
   claim every step, verdict in @verdicts {
     is_fair(verdict, @lines[step], @lines[step + 1], @strands[step])
   }
@@ -135,7 +136,10 @@ pub fn Derivation.new(text: Str, least_strands: StrandCount = 1) -> Derivation {
   var verdicts = List<Verdict>()
   var strands: List<StrandCount> = [max(least_strands, strands_afresh(lines, 0))]
   var strands_if_last: List<StrandCount> = [max(least_strands, strands_afresh(lines[..1], 0))]
+  prove every at in 0..end_of_run(lines, 0) { fits(lines[at].word() else [], strands[0]) }
   for step in 0..lines.size - 1 {
+    invariant every at, own in strands { at >= end_of_run(lines, 0) or own == strands[0] }
+
     verdict = judge(lines[step], lines[step + 1], strands[step], strands_if_last[step])
     strands.push(strands_after(verdict, strands[step], lines, step + 1))
     strands_if_last.push(strands_after(verdict, strands_if_last[step], lines[..step + 2], step + 1))
@@ -228,6 +232,10 @@ pub fn Derivation.conclusion(self) -> Conclusion {
 
   if @verdicts.is_empty() { return :no_steps }
   if @verdicts.find_where(it => it.is_gap()) is some(step) { return :gap(step) }
+  prove every step, verdict in @verdicts {
+    (verdict is :accepted(_) | :markov(_)) == (@lines[step].word() != @lines[step + 1].word())
+  }
+
   moves = @verdicts.count(it => it is :accepted(_) | :markov(_))
   if @verdicts.any(it => it is :markov(_)) { :same_link(moves) } else { :equal(moves) }
 }

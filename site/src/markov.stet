@@ -1,5 +1,5 @@
 // Markov's moves, which change a braid but not the link that it closes to.
-import ./braid { Symbol, fits }
+import ./braid { StrandCount, Symbol, fits }
 import ./grammar { undoing }
 
 pub table MarkovMove | added_strands: Int {
@@ -37,7 +37,7 @@ pub spec fn is_stabilized(shorter: [Symbol], longer: [Symbol], strands: Int) -> 
 }
 
 // The Markov move that turns one word into the other. Their lengths allow one kind at most.
-pub fn find_markov_move(before: [Symbol], after: [Symbol], strands: Int) -> MarkovMove? {
+pub fn find_markov_move(before: [Symbol], after: [Symbol], strands: StrandCount) -> MarkovMove? {
   claim every move: MarkovMove {
     (result == move) == is_markov_move(move, before, after, strands)
   }

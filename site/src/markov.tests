@@ -1,6 +1,6 @@
 import ./helpers { word }
 
-fn found(before: Str, after: Str, strands: Int) -> MarkovMove? {
+fn found(before: Str, after: Str, strands: StrandCount) -> MarkovMove? {
   find_markov_move(word(before), word(after), strands)
 }
 

@@ -1,7 +1,7 @@
 // A check on the definition of a move. If it let in a false relation, such as σ₁σ₂ = σ₂σ₁ or
 // σ₁σ₂⁻¹σ₁ = σ₂σ₁⁻¹σ₂, then some accepted step would change one of the things that equal braids
 // share.
-import ./braid { Symbol, max_strands, strand_in }
+import ./braid { Symbol, fits, max_strands, strand_in }
 import ./derivation { Derivation, Line, keeps_the_braid }
 import ./dynnikov { Place, at_rest, crossed, dragged, is_same_braid, twisted }
 import ./moves { Kind, is_move_at, is_relation }
@@ -64,6 +64,18 @@ pub proof fn a_conclusion_is_true(derivation: Derivation) {
   claim are_same_braid(derivation.lines[0], derivation.lines[derivation.lines.size - 1])
 
   a_chain_keeps_the_braid(derivation.lines, derivation.lines.size - 1)
+}
+
+// With no tilde, the lines share their strands, just the braid relations are accepted, and nothing
+// is said about links.
+pub proof fn no_tilde_no_markov_move(derivation: Derivation) {
+  require every line in derivation.lines { not line.has_tilde }
+  claim every strands in derivation.strands { strands == derivation.strands[0] }
+  claim every step, verdict in derivation.verdicts {
+    verdict.is_gap() != keeps_the_braid(derivation.lines[step], derivation.lines[step + 1])
+  }
+
+  claim derivation.conclusion() is not :same_link(_)
 }
 
 pub spec fn are_same_braid(first: Line, last: Line) -> Bool {
