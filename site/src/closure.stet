@@ -79,7 +79,7 @@ fn relabeled(labels: [Int], items: [Int], label: Int) -> List<Int> {
   List.filled_by(labels.size, item => if items.has(item) { label } else { labels[item] })
 }
 
-proof fn a_cycle_has_one_label(items: [Int], next: [Int], labels: [Int]) {
+pub proof fn a_cycle_has_one_label(items: [Int], next: [Int], labels: [Int]) {
   require is_shuffle(next) and is_cycle(items, next) and labels.size == next.size
   require every item, following in next { labels[following] == labels[item] }
   claim every at in 0..items.size { labels[items[at]] == labels[items[0]] }

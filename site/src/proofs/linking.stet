@@ -32,19 +32,19 @@ proof fn difference_so_far(closure: Closure, first: Int, second: Int, done: Int)
 }
 
 // The loop that's in each row at the end of `word`.
-spec fn loops_by_row(word: [Symbol], loop_of: [Int]) -> [Int] {
+pub spec fn loops_by_row(word: [Symbol], loop_of: [Int]) -> [Int] {
   claim result.size == loop_of.size
 
   last = word.last() else return loop_of
   swapped_at(loops_by_row(word[..word.size - 1], loop_of), last.index)
 }
 
-spec fn swapped_at(rows: [Int], lower: Int) -> [Int] {
+pub spec fn swapped_at(rows: [Int], lower: Int) -> [Int] {
   if not (1 <= lower < rows.size) { return rows }
   rows[..lower - 1] + [rows[lower], rows[lower - 1]] + rows[lower + 1..]
 }
 
-proof fn rows_follow_strands(word: [Symbol], loop_of: [Int]) {
+pub proof fn rows_follow_strands(word: [Symbol], loop_of: [Int]) {
   require every symbol in word { symbol.index < loop_of.size }
   claim every row in 0..loop_of.size {
     loop_of.get(strand_in(word, row)) == loops_by_row(word, loop_of)[row]
