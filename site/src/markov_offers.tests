@@ -1,4 +1,4 @@
-import ./helpers { word }
+import ./helpers { Sketch, SmallIndex, word, word_of }
 import ./spelling { typed }
 import ./wandering { Walk }
 
@@ -32,6 +32,34 @@ test "no move is offered that's illegal, changes nothing or passes a limit" {
   expect moves_offered("s1^299") == [:stabilize, :stabilize]
   expect moves_offered("s2 s1^298 s2'") == [:rotate, :rotate, :conjugate]
   expect moves_offered(each("s1^300", "s", "")) == []
+}
+
+test "a change by one symbol is offered if it would be accepted" (
+  sketch: Sketch,
+  least: SmallIndex,
+) {
+  (start, size) = (word_of(sketch), sketch.size)
+  alone = Derivation(typed(start), least_strands: least)
+  var tries = List<List<Symbol>>()
+  for symbol in word("s1 s2 s3 s4 s5 (s1 s2 s3 s4 s5)'") {
+    tries.extend([start + [symbol], [symbol] + start + [symbol.inverse()]])
+  }
+
+  if size >= 1 {
+    tries.extend([
+      start[1..] + start[..1],
+      start[size - 1..] + start[..size - 1],
+      copy start[..size - 1],
+    ])
+  }
+
+  if size >= 2 { tries.push(copy start[1..size - 1]) }
+  menu = markov_menu(alone, 0).map(it => it.next)
+  expect menu.all(it => tries.has(it))
+  for next in tries {
+    step = Derivation("{typed(start)}\n~ {typed(next)}", least_strands: alone.strands[0])
+    if step.verdicts[0] is :markov(_) { expect menu.has(next) }
+  }
 }
 
 test "a line that has started afresh keeps a strand that only a later line needed" {
