@@ -178,6 +178,7 @@ fn strands_after(verdict: Verdict, above: StrandCount, lines: [Line], at: Size) 
 
 // The fewest strands that `lines[first]` and those before the next tilde need.
 pub fn strands_afresh(lines: [Line], first: Size) -> StrandCount {
+  require first <= lines.size
   spec run = lines[first..end_of_run(lines, first)]
   claim every line in run { fits(line.word() else [], result) }
   claim result == 1 or any line in run { not fits(line.word() else [], result - 1) }
