@@ -35,8 +35,6 @@ pub proof fn a_step_keeps_the_loops(
     else => {}
   }
 
-  loops_are_a_coloring(one)
-  loops_are_a_coloring(other)
   colorings_give_a_renaming(one, other)
 }
 

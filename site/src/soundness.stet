@@ -34,7 +34,7 @@ pub proof fn a_move_keeps_the_braid(before: [Symbol], after: [Symbol], kind: Kin
   // tail.
   dragging_joins(at_rest(), head + left, tail)
   dragging_joins(at_rest(), head + right, tail)
-  dragging_joins(at_rest(), head, left)
+  dragging_joins(at_rest(), head, left)   // The left side starts where the head ends.
   dragging_joins(at_rest(), head, right)  // So both sides start from the same rows.
   sides_drag_alike(kind, left, right, dragged(at_rest(), head))
 }

@@ -50,22 +50,12 @@ proof fn colors_join(head: [Symbol], tail: [Symbol], colors: [Int]) {
 
   if tail.size == 0 { return }
   colors_join(head, tail[..tail.size - 1], colors)
-  prove (head + tail)[..head.size + tail.size - 1] == head + tail[..tail.size - 1]
 }
 
 proof fn no_color_is_lost(word: [Symbol], colors: [Int]) {
   claim every color in colors { loops_by_row(word, colors).has(color) }
 
   if word.size > 0 { no_color_is_lost(word[..word.size - 1], colors) }
-}
-
-proof fn one_crossing(symbol: Symbol, colors: [Int]) {
-  claim loops_by_row([symbol], colors) == swapped_at(colors, symbol.index)
-  claim every top: Int {
-    every bottom: Int {
-      winding([symbol], colors, top, bottom) == winding_at(symbol, colors, top, bottom)
-    }
-  }
 }
 
 proof fn sides_color_alike(kind: Kind, left: [Symbol], right: [Symbol], colors: [Int]) {
@@ -110,8 +100,6 @@ proof fn a_move_carries(before: [Symbol], after: [Symbol], kind: Kind, at: Int, 
   colors_join(head, right, colors)
   sides_color_alike(kind, left, right, loops_by_row(head, colors))
   prove is_closed(before, colors) == is_closed(after, colors)
-  if not is_closed(before, colors) { return }
-  prove is_carried(before, colors, after, colors) and is_carried(after, colors, before, colors)
 }
 
 // A rotated word starts with the colors that were at the cut.
@@ -122,7 +110,6 @@ proof fn rotating_carries(head: [Symbol], tail: [Symbol], colors: [Int]) {
   colors_join(head, tail, colors)
   colors_join(tail, head, loops_by_row(head, colors))
   no_color_is_lost(head, colors)
-  prove is_carried(head + tail, colors, tail + head, loops_by_row(head, colors))
 }
 
 proof fn an_inverse_unwinds(word: [Symbol], colors: [Int]) {
@@ -139,7 +126,6 @@ proof fn an_inverse_unwinds(word: [Symbol], colors: [Int]) {
   an_inverse_unwinds(earlier, colors)
   prove undoing(word) == [last.inverse()] + undoing(earlier)
   colors_join([last.inverse()], undoing(earlier), between)
-  one_crossing(last.inverse(), between)
   prove swapped_at(between, last.index) == loops_by_row(earlier, colors)
 }
 
@@ -157,7 +143,6 @@ proof fn wrapped_colors(head: [Symbol], inner: [Symbol], colors: [Int]) {
   an_inverse_unwinds(head, colors)
   an_inverse_unwinds(undoing(head), loops_by_row(inner, between))
   prove undoing(undoing(head)) == head
-  prove is_closed(outer, colors) and is_closed(inner, between)
   no_color_is_lost(head, colors)
   no_color_is_lost(undoing(head), between)
 }
@@ -198,12 +183,6 @@ proof fn stabilized_colors(shorter: [Symbol], longer: [Symbol], colors: [Int], a
   claim is_carried(longer, colors + [added], shorter, colors)
 
   a_spare_row_is_left_alone(shorter, colors, added)
-  prove longer[..longer.size - 1] == shorter
-  prove loops_by_row(longer, colors + [added])
-    == swapped_at(loops_by_row(shorter, colors) + [added], colors.size)
-  prove is_closed(longer, colors + [added])
-    and is_closed(shorter, colors)
-    and colors.last() == added
 }
 
 proof fn stabilizing_carries(shorter: [Symbol], longer: [Symbol], fewer: [Int], more: [Int]) {
@@ -214,7 +193,6 @@ proof fn stabilizing_carries(shorter: [Symbol], longer: [Symbol], fewer: [Int], 
     stabilized_colors(shorter, longer, fewer, fewer[fewer.size - 1])
   }
 
-  prove more == more[..fewer.size] + [more[fewer.size]]
   if is_closed(longer, more) {
     stabilized_colors(shorter, longer, more[..fewer.size], more[fewer.size])
   }
@@ -238,7 +216,6 @@ proof fn a_markov_move_carries(
           carries(before, one, after, one.size) and carries(after, other, before, one.size)
         }
       } by {
-        prove before == before[..cut] + before[cut..]
         rotating_carries(before[..cut], before[cut..], one)
         rotating_carries(before[cut..], before[..cut], other)
       }

@@ -17,7 +17,6 @@ proof fn colorings_give_a_renaming(one: Closure, other: Closure) {
     every_name_is_used(other, one, colors)
   }
 
-  prove other.loops.size <= one.loops.size
   prove every colors: [Int] {
     if are_loops_carried(one, other, colors) {
       one.loops.size == other.loops.size and is_renaming(names_of(other, colors), one, other)
@@ -67,7 +66,6 @@ proof fn every_name_is_used(one: Closure, other: Closure, colors: [Int]) {
   a_loop_has_one_color(other, colors)
   prove every name in 0..one.loops.size { names_of(other, colors).has(name) } by {
     prove one.loop_of[one.loops[name][0]] == name
-    prove colors.has(name)
   }
 
   counting_names(names_of(other, colors), one.loops.size)

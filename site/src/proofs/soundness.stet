@@ -128,7 +128,7 @@ proof fn every_twist_is_undone() {
       rows.upper(sign).upper(not sign) == rows and rows.lower(sign).lower(not sign) == rows
     }
   } by {
-    a_twist_is_undone(rows.top, rows.middle, sign)
+    a_twist_is_undone(rows.top, rows.middle, sign)  // A twist in the upper two rows is undone.
     a_twist_is_undone(rows.middle, rows.low, sign)  // And so is one in the lower two rows.
   }
 }
