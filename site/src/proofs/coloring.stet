@@ -100,6 +100,10 @@ proof fn a_move_carries(before: [Symbol], after: [Symbol], kind: Kind, at: Int, 
   colors_join(head, right, colors)
   sides_color_alike(kind, left, right, loops_by_row(head, colors))
   prove is_closed(before, colors) == is_closed(after, colors)
+  if not is_closed(before, colors) { return }
+
+  // So the same coloring serves for both words.
+  prove is_carried(before, colors, after, colors) and is_carried(after, colors, before, colors)
 }
 
 // A rotated word starts with the colors that were at the cut.
