@@ -88,6 +88,9 @@
   "site/src/words.Say.missing_power: A power is a whole number, as in s1^3 or s1^-1.": "Số mũ là một số nguyên, như trong s1^3 hoặc s1^-1.",
   "site/src/words.Say.unclosed_group: This bracket is never closed.": "Dấu ngoặc này chưa được đóng.",
   "site/src/words.Say.second_mark: Start a new line for the word after “{text}”.": "Hãy xuống dòng để viết từ đứng sau dấu “{text}”.",
+  "site/src/words.Say.not_in_list: “{text}” doesn't belong here. A list is the whole word, with spaces or commas between its numbers, as in 1 -2 or [1, -2].": "“{text}” không đúng chỗ. Một dãy số phải là cả từ, với các số cách nhau bằng dấu cách hoặc dấu phẩy, như 1 -2 hoặc [1, -2].",
+  "site/src/words.Say.missing_number: A number is missing here. Lists look like 1 -2 or [1, -2].": "Ở đây còn thiếu một số. Dãy số có dạng 1 -2 hoặc [1, -2].",
+  "site/src/words.Say.bad_number: A list's numbers go from 1 to {most}, or from -1 to -{most}, with spaces or commas between them.": "Các số trong dãy đi từ 1 đến {most}, hoặc từ -1 đến -{most}, và cách nhau bằng dấu cách hoặc dấu phẩy.",
   "site/src/words.Say.too_long: A word can have up to {most} crossings.": "Một từ có tối đa {most} điểm giao.",
   "site/src/words.Say.too_deep: There are too many brackets inside one another.": "Có quá nhiều dấu ngoặc lồng nhau.",
   "site/src/words.Say.rewrite: Rewrite": "Viết lại",

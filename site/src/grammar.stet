@@ -2,24 +2,84 @@
 // depth, and its numbers are exact.
 import ./braid { Index, Symbol }
 import ./notation {
-  generator_names, identity_names, lowered_digits, plain_digits, primes, raised_digits, spaces,
-  tildes, times_signs,
+  generator_names, identity_names, lowered_digits, minus_signs, plain_digits, primes, raised_digits,
+  spaces, tildes, times_signs,
 }
 
 // Something that's at the start of a text, and the text that's left after it.
 pub spec data Part { symbols: [Symbol], rest: [u8] }
 pub spec data Number { value: Int, rest: [u8] }
 
-// A line is a product or a lone 1, and may begin with "=" or a tilde. If it's neither, it means
-// nothing. The identity has to be written, so a line with no factors means nothing too.
+// A line is a word in symbols or a list, and if it's neither, it means nothing. Symbols come first,
+// so lists change the meaning of no text that has one without them, such as a lone 1.
 pub spec fn meaning(line: [u8]) -> [Symbol]? {
+  in_symbols(after_mark(line)) else listed(after_mark(line))
+}
+
+// A line may begin with "=" or a tilde.
+pub spec fn after_mark(line: [u8]) -> [u8] {
   start = after_spaces(line)
-  text = after_spaces(start.strip_prefix("=") else after_any(start, tildes) else start)
+  after_spaces(start.strip_prefix("=") else after_any(start, tildes) else start)
+}
+
+// A product or a lone 1. The identity has to be written, so a text with no factors means nothing.
+pub spec fn in_symbols(text: [u8]) -> [Symbol]? {
   if text.size == 0 { return none }
   if text.strip_prefix("1") is some(rest) and after_spaces(rest).size == 0 { return [] }
 
   whole = try product(text)
   if whole.rest.size == 0 { whole.symbols } else { none }
+}
+
+// A list is the whole of the text, bare or in one pair of brackets.
+pub spec fn listed(text: [u8]) -> [Symbol]? {
+  if text.strip_prefix("\{") is some(inside) { return bracketed(after_spaces(inside), "}") }
+  if text.strip_prefix("[") is some(inside) { return bracketed(after_spaces(inside), "]") }
+  whole = try entries(text)
+  if whole.rest.size == 0 { whole.symbols } else { none }
+}
+
+// Only a list in brackets may be empty.
+spec fn bracketed(text: [u8], closer: Str) -> [Symbol]? {
+  inside = if text.starts_with(closer) {
+    Part { symbols: [], rest: text }
+  } else {
+    try entries(text)
+  }
+
+  if after_spaces(try inside.rest.strip_prefix(closer)).size == 0 { inside.symbols } else { none }
+}
+
+// One entry or more, and any spaces after the last.
+pub spec fn entries(text: [u8]) -> Part? {
+  decreases text.size
+
+  first = try entry(text)
+  next = after_separator(first.rest)
+    else return Part { symbols: first.symbols, rest: after_spaces(first.rest) }
+  joined(first.symbols, entries(next))
+}
+
+// A number n is σₙ, and with a minus sign it's the inverse.
+pub spec fn entry(text: [u8]) -> Part? {
+  claim if result is some(part) { part.rest.size < text.size }
+
+  signed = try signed_number(text)
+  symbol = Symbol { index: try Index.of(signed.value.abs()), is_inverse: signed.value < 0 }
+  Part { symbols: [symbol], rest: signed.rest }
+}
+
+// Entries are parted by one comma, with or without spaces, or by spaces alone.
+pub spec fn after_separator(text: [u8]) -> [u8]? {
+  claim if result is some(rest) { rest.size <= text.size }
+
+  next = after_spaces(text)
+  if next.strip_prefix(",") is some(rest) { return after_spaces(rest) }
+  if next.size < text.size and starts_a_number(next) { next } else { none }
+}
+
+pub spec fn starts_a_number(text: [u8]) -> Bool {
+  after_any(text, minus_signs) is not none or after_any(text, plain_digits) is not none
 }
 
 pub spec fn has_tilde(line: [u8]) -> Bool { after_any(after_spaces(line), tildes) is not none }
@@ -106,7 +166,7 @@ pub spec fn exponent(text: [u8]) -> Number? {
 }
 
 spec fn signed_number(text: [u8]) -> Number? {
-  rest = after_any(text, ["-", "−"]) else return number(text, plain_digits)
+  rest = after_any(text, minus_signs) else return number(text, plain_digits)
   negated(try number(rest, plain_digits))
 }
 

@@ -1,4 +1,5 @@
-// Reads a braid word as people type it, and expands its powers and groups into single symbols.
+// Reads a braid word as people type it, in symbols or as a list of numbers, and expands its powers
+// and groups into single symbols.
 import ./braid { Index, Symbol, max_crossings, max_strands }
 import ./grammar { after_any, after_sign, after_spaces, meaning, more_digits, raised }
 
@@ -16,6 +17,9 @@ pub type Problem =
   | missing_power
   | unclosed_group
   | second_mark(text: Text)
+  | not_in_list(text: Text)
+  | missing_number
+  | bad_number
   | too_long
   | too_deep
 
@@ -23,28 +27,39 @@ pub data Mistake { problem: Problem, source: Span }
 
 pub spec fn is_over_a_limit(mistake: Mistake) -> Bool { mistake.problem is :too_long | :too_deep }
 
+// How a line is written: in symbols, or as one of three kinds of list.
+pub table Style | opener: Str | closer: Str {
+  symbols       | ""          | ""
+  bare          | ""          | ""
+  braces        | "\{"        | "}"
+  square        | "["         | "]"
+}
+
 // A line that begins with one of these claims to close to the same link as the line above.
 pub const tildes: [Str] = ["~", "∼", `\sim`]
 pub const generator_names: [Str] = [`\sigma`, "sigma", "σ", "s"]
 pub const identity_names: [Str] = ["e", "ε"]
 pub const spaces: [Str] = [" ", "\t", "\r", "\u{a0}", `\,`]
 pub const times_signs: [Str] = ["*", "·", "⋅", `\cdot`]
+pub const minus_signs: [Str] = ["-", "−"]
 pub const primes: [Str] = ["'", "’", "′"]
 pub const plain_digits: [Str] = ["0", "1", "2", "3", "4", "5", "6", "7", "8", "9"]
 pub const lowered_digits: [Str] = ["₀", "₁", "₂", "₃", "₄", "₅", "₆", "₇", "₈", "₉"]
 pub const raised_digits: [Str] = ["⁰", "¹", "²", "³", "⁴", "⁵", "⁶", "⁷", "⁸", "⁹"]
 
-// Reads a line such as "= (s1 s2^-1)^3", and fails with the first Mistake in it.
+// Reads a line such as "= (s1 s2^-1)^3" or "~ [1, -2]", and fails with the first Mistake in it.
 pub fn parse(line: Str) -> List<Written> {
   claim if succeeds { meaning(line) == symbols_of(result) }
   claim if succeeds { result.size <= max_crossings }
   claim if fails mistake { meaning(line) is none or is_over_a_limit(mistake) }
 
-  var reader = Reader { line }
-  reader.skip_spaces()
-  if not reader.eat("=") { _ = reader.eat_any(tildes) }
-  reader.skip_spaces()
+  var reader = after_mark(line)
   if reader.rest().is_empty() { fail reader.mistake_since(0, :missing_symbol) }
+  if reader.style() != :symbols {
+    var listed = List<Written>()
+    reader.list(edit listed)
+    return listed
+  }
 
   // Books write 1 for the identity. Among other symbols, a 1 is more likely to be a slip.
   if reader.has_only("1") { return [] }
@@ -66,6 +81,13 @@ pub fn starts_with_tilde(line: Str) -> Bool {
 // word is half typed.
 pub fn readable_start(line: Str) -> List<Symbol> {
   if line.is_empty() { return [] }
+  var reader = after_mark(line)
+  if reader.style() != :symbols {
+    var listed = List<Written>()
+    reader.list(edit listed) catch _ {}
+    return listed.map(it => it.symbol)
+  }
+
   written = parse(line) catch mistake { return readable_start(line[..mistake.source.start]) }
   written.map(it => it.symbol)
 }
@@ -105,6 +127,73 @@ spec fn is_read(meant: grammar.Part?, word: [Written], rest: [u8]) -> Bool {
 
 type Reader { line: Str, at: Int = 0 }
   claim 0 <= @at <= @line.size
+
+fn after_mark(line: Str) -> Reader {
+  var reader = Reader { line }
+  reader.skip_spaces()
+  if not reader.eat("=") { _ = reader.eat_any(tildes) }
+  reader.skip_spaces()
+  reader
+}
+
+// The start of a word shows how it's written. A lone 1 is the identity, and not a list.
+fn Reader.style(self) -> Style {
+  if @rest().starts_with("\{") { return :braces }
+  if @rest().starts_with("[") { return :square }
+  if @is_at_a_number() and not @has_only("1") { :bare } else { :symbols }
+}
+
+// Reads the rest of the line as a list. After a mistake, `word` has the numbers that came before.
+fn Reader.list(edit self, edit word: List<Written>) {
+  (start, style) = (@at, @style())
+  _ = @eat(style.opener)
+  @skip_spaces()
+  if @is_at_a_number() { @entries(edit word) }
+  if not @eat(style.closer) {
+    fail if @rest().is_empty() { @mistake_since(start, :unclosed_group) } else { @not_in_list() }
+  }
+
+  @skip_spaces()
+  if not @rest().is_empty() { fail @not_in_list() }
+}
+
+// Reads one number or more, and the spaces after the last.
+fn Reader.entries(edit self, edit word: List<Written>) {
+  loop {
+    entry = @entry()
+    if word.size >= max_crossings { fail Mistake { problem: :too_long, source: entry.source } }
+    word.push(entry)
+    if not @skip_separator() { return }
+  }
+}
+
+fn Reader.entry(edit self) -> Written {
+  start = @at
+  is_inverse = @eat_any(minus_signs)
+  number = @number(plain_digits) else fail @mistake_since(start, :missing_number)
+  index = Index.of(number) else fail @mistake_since(start, :bad_number)
+  Written { symbol: Symbol { index, is_inverse }, source: Span { start, end: @at } }
+}
+
+// Skips what follows a number, and returns whether the list goes on. After a comma it has to.
+fn Reader.skip_separator(edit self) -> Bool {
+  end_of_number = @at
+  @skip_spaces()
+  comma = @at
+  if not @eat(",") { return @at > end_of_number and @is_at_a_number() }
+
+  @skip_spaces()
+  if @is_at_a_number() { return true }
+  if @rest().is_empty() or @is_at_any(["]", "}", ","]) {
+    fail @mistake_since(comma, :missing_number)
+  }
+
+  fail @not_in_list()
+}
+
+fn Reader.is_at_a_number(self) -> Bool { @is_at_any(minus_signs) or @is_at_any(plain_digits) }
+
+fn Reader.is_at_any(self, texts: [Str]) -> Bool { texts.any(it => @rest().starts_with(it)) }
 
 // Reads factors up to the end of the line or of the group.
 fn Reader.product(edit self) -> List<Written> {
@@ -198,7 +287,7 @@ fn Reader.exponent(edit self, start: Int) -> Int {
   if not @eat("^") { return @number(raised_digits) else 1 }
 
   closer = if @eat("\{") { "}" } else if @eat("(") { ")" } else { "" }
-  is_negative = @eat_any(["-", "−"])
+  is_negative = @eat_any(minus_signs)
   size = @number(plain_digits) else fail @mistake_since(start, :missing_power)
   if not @eat(closer) { fail @mistake_since(start, :missing_power) }
   if is_negative { -size } else { size }
@@ -283,4 +372,10 @@ fn Reader.unexpected(self) -> Mistake {
     problem: if text == "=" or tildes.has(text) { :second_mark(text) } else { :unexpected(text) },
     source: Span { start: @at, end: @at + text.size },
   }
+}
+
+fn Reader.not_in_list(self) -> Mistake {
+  mistake = @unexpected()
+  :unexpected(text) = mistake.problem else return mistake
+  Mistake { ..mistake, problem: :not_in_list(text) }
 }

@@ -38,7 +38,60 @@ test "the identity has no symbols" {
 
 test "a lone 1 is the identity among no-break spaces too, but not beside anything else" {
   expect symbols(each("=\u{a0}1", "1\u{a0}", "\t1\r")).is_empty()
-  expect complaint(each("1 s1", "11", "1^2", "=\u{a0}1 1")) == (:unexpected("1"), "1")
+  expect complaint("1 s1") == (:not_in_list("s"), "s")
+  expect complaint("1^2") == (:not_in_list("^"), "^")
+  expect expanded("11") == "s11" and expanded("=\u{a0}1 1") == "s1 s1"
+  expect expanded("[1]") == "s1" and expanded("-1") == "s1^-1"
+}
+
+test "a word can be a list of numbers, bare or in brackets, after any mark" {
+  list = each(`{1,-2,1,-2}`, "[ 1, −2, 1, −2 ]", "1 -2 1 -2", "1 ,-2\t1,\u{a0}-2\r")
+  for mark in ["", " = ", "~", "∼ ", `\sim`] { expect expanded(mark + list) == "s1 s2^-1 s1 s2^-1" }
+  expect expanded("[10 -11]") == "s10 s11^-1" and expanded("-3") == "s3^-1"
+  expect expanded(`{}`) == "e" and expanded("= [ ] ") == "e"
+}
+
+test "each number remembers its own text, with its sign" {
+  line = "∼ [2,−10  3 ]"
+  expect parse(line).map(it => Text(line[it.source.start..it.source.end])) == ["2", "−10", "3"]
+}
+
+test "a mistake in a list is named and located" {
+  expect complaint("2 0 3") == (:bad_number, "0")
+  expect complaint("2 12") == (:bad_number, "12")
+  expect complaint("121") == (:bad_number, "121")
+  expect complaint("[-0]") == (:bad_number, "-0")
+  expect complaint("99999999999999999999") == (:bad_number, "99999999999999999999")
+  expect complaint("2-3") == (:not_in_list("-"), "-")
+  for line in ["2,,3", "[2,3,]", `{2,}`, "2,"] { expect complaint(line) == (:missing_number, ",") }
+  for line in ["-", "2 - 3", "--2", "-s1"] { expect complaint(line) == (:missing_number, "-") }
+  expect complaint("[,2]") == (:not_in_list(","), ",")
+  expect complaint("= [2,3") == (:unclosed_group, "[2,3")
+  expect complaint(`{`) == (:unclosed_group, `{`)
+  expect complaint("[2,3}") == (:not_in_list("}"), "}")
+  expect complaint("2 3]") == (:not_in_list("]"), "]")
+  expect complaint("[2,3]^2") == (:not_in_list("^"), "^")
+  for line in ["[[2]]", "[2] [3]"] { expect complaint(line) == (:not_in_list("["), "[") }
+  for line in ["2 s3", "2, s3", "[s3]"] { expect complaint(line) == (:not_in_list("s"), "s") }
+  expect complaint("s2 3") == (:unexpected("3"), "3")
+  expect complaint("(2 3)") == (:unexpected("2"), "2")
+  expect complaint("2 4 = 4 2") == (:second_mark("="), "=")
+}
+
+test "a list has at most 300 numbers" {
+  (opener, closer) = each(("", ""), ("[", "]"))
+  expect symbols("{opener}{"2 ".repeat(300)}{closer}").size == 300
+  expect complaint("{opener}{"2 ".repeat(301)}{closer}") == (:too_long, "2")
+  expect complaint("{opener}{"2,".repeat(300)}-3,4{closer}") == (:too_long, "-3")
+}
+
+test "the start of a half-typed list can be read" {
+  for line in ["[1, -2", "[1, -2,", "1 -2 -", `{1,-2,0,3}`, "[1 -2]^2", "~ 1 -2 s3"] {
+    expect typed(readable_start(line)) == "s1 s2^-1"
+  }
+
+  expect typed(readable_start("1 -")) == "s1" and typed(readable_start("[")) == "e"
+  expect readable_start("2 ".repeat(400)).size == 300
 }
 
 test "each symbol remembers the text that it came from" {

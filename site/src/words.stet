@@ -71,6 +71,9 @@ pub table Say                                  | text: Literal? {
   missing_power                                | `A power is a whole number, as in s1^3 or s1^-1.`
   unclosed_group                               | `This bracket is never closed.`
   second_mark(text: Text)                      | `Start a new line for the word after “{text}”.`
+  not_in_list(text: Text)                      | `“{text}” doesn't belong here. A list is the whole word, with spaces or commas between its numbers, as in 1 -2 or [1, -2].`
+  missing_number                               | `A number is missing here. Lists look like 1 -2 or [1, -2].`
+  bad_number(most: Int)                        | `A list's numbers go from 1 to {most}, or from -1 to -{most}, with spaces or commas between them.`
   too_long(most: Int)                          | `A word can have up to {most} crossings.`
   too_deep                                     | `There are too many brackets inside one another.`
 
@@ -182,6 +185,9 @@ pub fn explain(problem: Problem) -> Text {
     :missing_power => :missing_power
     :unclosed_group => :unclosed_group
     :second_mark(text) => :second_mark(text)
+    :not_in_list(text) => :not_in_list(text)
+    :missing_number => :missing_number
+    :bad_number => :bad_number(max_strands - 1)
     :too_long => :too_long(max_crossings)
     :too_deep => :too_deep
   })
