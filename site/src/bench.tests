@@ -119,6 +119,34 @@ test "a Markov move needs no selection, and its line is one step for Undo" {
   expect tab.value("Braid words") == "s1^3 s2"
 }
 
+test "a rewrite below a list is a list of the same kind" {
+  (text, next) = each(("[2,-2]", "= []"), ("2,-2", "= e"), ("2 -2 1", "= [1]"))
+  tab = open_with(text)
+  select(tab, 1, 2)
+  expect tab.texts(css(".offer")) == ["Cancel inverses symbols 1–2 σ₂ σ₂⁻¹ → e"]
+  tab.click(css(".offer"))
+  expect tab.value("Braid words") == "{text}\n{next}"
+  expect tab.texts(css(".conclusion")) == ["Lines 1 and 2 are the same braid, by 1 move."]
+}
+
+test "so is an insertion" {
+  (text, next) = each(("1,2", "= 1 2 -2 2"), (`{1 2}`, `= {1, 2, -2, 2}`))
+  tab = open_with(text)
+  select(tab, 2, 2)
+  tab.click("Insert after")
+  tab.click(role(:menuitem, "σ₂⁻¹ σ₂"))
+  expect tab.value("Braid words") == "{text}\n{next}"
+}
+
+test "so is a Markov move, which one Undo takes back" {
+  (text, next) = each((`{1,1,1}`, `~ {1, 1, 1, -2}`), ("s1^3", "~ s1 s1 s1 s2^-1"))
+  tab = open_with(text)
+  choose_markov(tab, "Stabilize w → w σ₂⁻¹")
+  expect tab.value("Braid words") == "{text}\n{next}" and tab.texts(css(".step")) == ["Stabilize"]
+  tab.click("Undo")
+  expect tab.value("Braid words") == text
+}
+
 test "the Markov menu has just the moves that are legal and within the limits" {
   tab = open_with("s1^300")
   expect tab.is_disabled("Markov moves")

@@ -3,13 +3,20 @@ import ./braid { StrandCount, Symbol, fits, strands_needed }
 import ./grammar { meaning }
 import ./markov { MarkovMove, find_markov_move, is_markov_move }
 import ./moves { Move, find_move, is_made_by, is_one_move }
-import ./notation { Mistake, Span, Written, is_over_a_limit, symbols_of }
-import ./spelling { typed }
+import ./notation { Mistake, Span, Style, Written, is_over_a_limit, symbols_of }
+import ./spelling { typed_in }
 
 pub type Reading = word(List<Written>) | mistake(Mistake)
 
 // `number` counts every line of the text from 1, and `span` is where this one is in that text.
-pub data Line { key number: Size, span: Span, comment: Text, has_tilde: Bool, reading: Reading }
+pub data Line {
+  key number: Size,
+  span: Span,
+  comment: Text,
+  has_tilde: Bool,
+  style: Style,
+  reading: Reading,
+}
 
 pub fn Line.word(self) -> List<Symbol>? {
   claim if @reading is :word(written) {
@@ -320,6 +327,7 @@ fn read_lines(text: Str) -> List<Line> {
       span,
       comment: (comment else "").trim(),
       has_tilde,
+      style: notation.style_of(source),
       reading,
     })
   }
@@ -361,8 +369,9 @@ pub spec fn share_a_byte(source: Span, range: Span, offset: Int) -> Bool {
 
 pub data NewLine { word: List<Symbol>, has_tilde: Bool = false }
 
-// The whole text, with `lines` just below this one.
+// The whole text, with `lines` just below this one, and in its style.
 pub fn Line.followed_by(self, lines: [NewLine], text: Str) -> Text {
-  added = lines.map(it => "\n{if it.has_tilde { "~" } else { "=" }} {typed(it.word)}").join("")
+  added =
+    lines.map(it => "\n{if it.has_tilde { "~" } else { "=" }} {typed_in(@style, it.word)}").join("")
   "{text[..@span.end]}{added}{text[@span.end..]}"
 }

@@ -1,4 +1,5 @@
-import ./helpers { Sketch, word_of }
+import ./helpers { Sketch, word, word_of }
+import ./spelling { typed }
 
 fn verdicts(text: Str) -> List<Text> {
   Derivation(text).verdicts.map(verdict => match verdict {
@@ -119,6 +120,10 @@ table Content | text: Str      | reads_as: Str {
   other       | "s2"           | "s2"
   identity    | "= e"          | "e"
   one         | "1"            | "e"
+  bare_list   | "1 -3 "        | "s1 s3^-1"
+  in_braces   | `~ {1}`        | "s1"
+  empty_list  | "=[]"          | "e"
+  open_list   | "[1,3"         | "mistake"
   typo        | "s1 s"         | "mistake"
   prose       | "đúng"         | "mistake"
   two_equals  | "= ="          | "mistake"
@@ -172,6 +177,29 @@ test "words that are written below a line read back there, and leave the other l
     == before[..at + 1].map(it => it.1)
       + added.map(it => typed(it.word))
       + before[at + 1..].map(it => it.1)
+}
+
+// The line that's written for `next` below the only line of `text`.
+fn written_below(text: Str, next: Str) -> Text {
+  Derivation(text).lines[0].followed_by([NewLine { word: word(next) }], text).lines()[1]
+}
+
+test "a line is written in the notation of the line above" {
+  (above, pair, identity) = each(
+    ("[2 -2] # x", "= [1, -11]", "= []"),
+    (`~ {}`, `= {1, -11}`, `= {}`),
+    ("= 2,-2", "= 1 -11", "= e"),
+    ("−1", "= 1 -11", "= e"),
+    ("s1 # [1]", "= s1 s11^-1", "= e"),
+    ("e", "= s1 s11^-1", "= e"),
+    ("1 # 2", "= s1 s11^-1", "= e"),
+  )
+  expect written_below(above, "s1 s11'") == pair and written_below(above, "e") == identity
+}
+
+test "below a bare list, only σ₁ alone gets brackets, since a lone 1 is the identity" {
+  expect ["s1", "s1'", "s2", "s11", "s1^2"].map(it => written_below("1 2", it))
+    == ["= [1]", "= -1", "= 2", "= 11", "= 1 1"]
 }
 
 test "a false step is found at the end of a long derivation" {

@@ -73,6 +73,12 @@ test "a line that has started afresh keeps a strand that only a later line neede
   expect moves_offered("e\n~ s1^299\n= s2", at: 1) == []
 }
 
+test "below a list, the lines that keep that strand are lists too" {
+  text = "s1^2\n~ -1\n= s2 s2' s1'"
+  expect with_markov_line(Draft { text }, Derivation(text), 1, word("s1' s3")).text
+    == "s1^2\n~ -1\n= -1 2 -2\n= -1\n~ -1 3\n= s2 s2' s1'"
+}
+
 test "whatever is chosen on any line is accepted, and the lines above keep their strands" (
   walk: Walk,
 ) {

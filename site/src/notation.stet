@@ -77,6 +77,8 @@ pub fn starts_with_tilde(line: Str) -> Bool {
   reader.eat_any(tildes)
 }
 
+pub fn style_of(line: Str) -> Style { after_mark(line).style() }
+
 // The symbols that come before a line's first mistake, so that there's something to draw while a
 // word is half typed.
 pub fn readable_start(line: Str) -> List<Symbol> {

@@ -1,4 +1,4 @@
-import ./spelling { printed, typed }
+import ./spelling { printed, typed, typed_in }
 
 fn symbols(line: Str) -> List<Symbol> { parse(line).map(written => written.symbol) }
 
@@ -149,6 +149,20 @@ test "a word that's written out reads back the same" (word: List<Symbol>) {
   if word.size > max_crossings { return }
   expect symbols(typed(word)) == word
   expect symbols(printed(word)) == word
+  for style in Style.all { expect symbols(typed_in(style, word)) == word }
+}
+
+test "so does every word of up to two symbols, in every style" {
+  alphabet = symbols("1 2 3 4 5 6 7 8 9 10 11").flat_map(it => [it, it.inverse()])
+  for style in Style.all {
+    expect symbols(typed_in(style, [])).is_empty()
+    for first in alphabet {
+      expect symbols(typed_in(style, [first])) == [first]
+      for second in alphabet {
+        expect symbols(typed_in(style, [first, second])) == [first, second]
+      }
+    }
+  }
 }
 
 test "any text is read, or blamed on a part of itself" (pieces: List<u8>, noise: Text) {

@@ -67,6 +67,12 @@ test "a gap into a tilde is filled, with tildes just where they're needed" {
   expect filled("s2 s1^299\n~ s1^299") is not none and filled("s2 s1^100 s3\n~ s1^100") is not none
 }
 
+test "a gap is filled in the notation of the line above it" {
+  expect filled("[1 -2 3]\n~ e") == "[1 -2 3]\n~ [1, -2]\n~ [1]\n~ e"
+  expect filled("1 -2 3\n~ []") == "1 -2 3\n~ 1 -2\n~ [1]\n~ []"
+  expect filled("s1 s2^-1 s3\n~ []") == "s1 s2^-1 s3\n~ s1 s2^-1\n~ s1\n~ []"
+}
+
 test "strands that only other lines need are the same after the search" {
   expect filled("s1 s2 s2'\n= s1\n~ s3 s1") is not none
   expect filled("s3 s1\n~ s1\n= s1 s2 s2'") is not none

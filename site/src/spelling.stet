@@ -1,11 +1,24 @@
 // Writes braid words out, a symbol at a time.
 import ./braid { Symbol }
-import ./notation { lowered_digits }
+import ./notation { Style, lowered_digits }
 
 // As it's typed: "s1 s2^-1".
 pub fn typed(word: [Symbol]) -> Text {
   if word.is_empty() { return "e" }
   word.map(symbol => "s{symbol.index}{if symbol.is_inverse { "^-1" } else { "" }}").join(" ")
+}
+
+// As it's typed in any style: "s1 s2^-1", "1 -2" or "[1, -2]".
+pub fn typed_in(style: Style, word: [Symbol]) -> Text {
+  numbers = word.map(symbol => "{symbol.sign() * symbol.index}")
+  match style {
+    :symbols => typed(word)
+    :bare if word.is_empty() => "e"
+    // A lone 1 would be read as the identity.
+    :bare if numbers == ["1"] => "[1]"
+    :bare => numbers.join(" ")
+    :braces | :square => "{style.opener}{numbers.join(", ")}{style.closer}"
+  }
 }
 
 // As a book prints it: "σ₁ σ₂⁻¹".

@@ -160,6 +160,14 @@ test "the missing moves into a tilde may be Markov moves" {
     == ["Line 1 on {from} strands and line 4 on {to} close to the same link, by 3 moves."]
 }
 
+test "the missing moves below a bare list are bare lists, and the typed lines stay as they were" {
+  tab = open_with("1 2 1 2\n~ s1^3")
+  tab.click(look)
+  expect tab.value("Braid words") == "1 2 1 2\n= 1 1 2 1\n~ 1 1 1 2\n~ s1^3"
+  expect tab.texts(css(".conclusion"))
+    == ["Line 1 on 3 strands and line 4 on 2 close to the same link, by 3 moves."]
+}
+
 test "a search for Markov moves that fails claims nothing, and is offered again for other strands" {
   set_time_limit(120s)
   tab = open_with("s1^3\n~ s1^-3")
