@@ -65,6 +65,16 @@ test "selecting text selects every symbol that it stands for" {
   expect lit(tab) == [2, 4]
 }
 
+test "selecting numbers in a list selects their crossings, ready to be rewritten" {
+  tab = open_with("2 -3 3 4")
+  for _ in 0..2 { tab.press("left") }
+  for _ in 0..4 { tab.press("shift+left") }
+  wait(100ms)
+  expect lit(tab) == [2, 3]
+  tab.click(css(".offer", showing: "Cancel inverses"))
+  expect tab.value("Braid words") == "2 -3 3 4\n= 2 4"
+}
+
 test "a selection doesn't carry over to another word" {
   tab = open_with("s1\ns1^3")
   tab.click("σ₁ at 3")

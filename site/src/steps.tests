@@ -111,6 +111,55 @@ test "the trefoil's proof reads the same when it's typed, reloaded or opened fro
     == ["Line 1 on 3 strands and line 4 on 2 close to the same link, by 3 moves."]
 }
 
+test "a list is shown, drawn and closed as its word in symbols is" {
+  set_time_limit(120s)
+  figure_eight = ("σ₁ σ₂⁻¹ σ₁ σ₂⁻¹", "3 strands, One loop: a knot")
+  (list, (shown, closure)) = each(
+    (`{1,-2,1,-2}`, figure_eight),
+    ("[ 1, −2, 1, −2 ]", figure_eight),
+    ("1 -2 1 -2", figure_eight),
+    ("1, 1, 1, 1", ("σ₁ σ₁ σ₁ σ₁", "2 strands, 2 loops: a link, +2")),
+  )
+  tab = open_with(shown)
+  drawn = crossings_drawn(tab)
+  tab.type("Braid words", list)
+  expect tab.texts(css(".line .math")) == [shown] and crossings_drawn(tab) == drawn
+  expect tab.texts(css(".symbol-label")).join(" ") == shown
+  tab.click("Join the ends")
+  expect closures(tab) == [closure]
+}
+
+test "a list has the strands that its numbers need" {
+  (list, shown, strands) = each(
+    ("[10 -11]", "σ₁₀ σ₁₁⁻¹", "12 strands"),
+    ("-3", "σ₃⁻¹", "4 strands"),
+    (`{}`, "e", "1 strand"),
+  )
+  tab = open_with(list)
+  expect tab.texts(css(".line .math")) == [shown] and tab.is_visible(strands)
+}
+
+test "different lines may use different notations" {
+  tab = open_with("[1,2,1,2]\n= s1 s1 s2 s1\n~ 1 1 1 2\n~ \{1,1,1} # trefoil")
+  expect tab.texts(css(".accepted strong")) == ["Braid relation", "Rotate", "Destabilize"]
+  expect tab.texts(css(".conclusion"))
+    == ["Line 1 on 3 strands and line 4 on 2 close to the same link, by 3 moves."]
+  tab.type("Braid words", "s2^2\n2 2")
+  expect tab.texts(css(".step")) == ["The same symbols, so no move is made"]
+}
+
+test "a mistake in a list is marked and explained, and the numbers before it are drawn" {
+  tab = open_with("2 12\n[2,3,]\n[2,3\n[−2,3]^2")
+  expect tab.texts(css(".editor [class*=mark]")) == ["12", ",", "[2,3", "^"]
+  expect tab.texts(css(".line .mistake")) == [
+    "A list's numbers go from 1 to 11, or from -1 to -11, with spaces or commas between them.",
+    "A number is missing here. Lists look like 1 -2 or [1, -2].",
+    "This bracket is never closed.",
+    "“^” doesn't belong here. A list is the whole word, with spaces or commas between its numbers, as in 1 -2 or [1, -2].",
+  ]
+  expect tab.texts(css(".symbol-label")) == ["σ₂⁻¹", "σ₃"]
+}
+
 test "each line is closed on its own strands, so Markov moves leave its loops alone" {
   tab = open_with("s1^2\n~ s1^2 s2^-1\n~ s2^-1 s1^2\n~ s1 s2' s1^2 s1'")
   tab.click("Join the ends")

@@ -5,8 +5,9 @@ import ./derivation { Derivation, Verdict }
 import ./helpers { Sketch, SmallIndex, word_of }
 import ./linking { linkings }
 import ./moves { find_move }
+import ./notation { Style }
 import ./offers { rewrites }
-import ./spelling { typed }
+import ./spelling { typed, typed_in }
 import ./weave { Weave }
 
 pub type Change =
@@ -127,6 +128,24 @@ test "the verdicts and the strands are those of the plain model" (walks: List<Wa
       expect name_of(derivation.verdicts[at - 1]) == name and derivation.strands[at] == next
       strands = next
     }
+  }
+}
+
+test "a derivation is judged the same, whichever of its lines are lists" (
+  walks: List<(Walk, List<Style>)>,
+) {
+  for (walk, styles) in walks {
+    var lines = List<Text>()
+    for at, row in walk.rows() {
+      text = row.word.map(it => typed_in(styles.get(at) else :bare, it)) else "[1"
+      lines.push("{if row.has_tilde { "~" } else { "=" }} {text}")
+    }
+
+    mixed = Derivation(lines.join("\n"), least_strands: walk.least_strands)
+    plain = walk.derivation()
+    expect mixed.lines.map(it => it.word()) == plain.lines.map(it => it.word())
+    expect mixed.verdicts == plain.verdicts and mixed.strands == plain.strands
+    expect mixed.conclusion() == plain.conclusion()
   }
 }
 

@@ -94,6 +94,18 @@ test "each count is in its own place in the sentence" {
   expect tab.texts(css(".facts h2")) == ["Một vòng: một nút"]
 }
 
+test "each mistake in a list has its own explanation" {
+  tab = open_in_vietnamese("2 12\n2,\n2 s3")
+
+  // "The list's numbers go from 1 to 11…", "A number is still missing here…", "“s” is out of
+  // place…"
+  expect tab.texts(css(".line .mistake")) == [
+    "Các số trong dãy đi từ 1 đến 11, hoặc từ -1 đến -11, và cách nhau bằng dấu cách hoặc dấu phẩy.",
+    "Ở đây còn thiếu một số. Dãy số có dạng 1 -2 hoặc [1, -2].",
+    "“s” không đúng chỗ. Một dãy số phải là cả từ, với các số cách nhau bằng dấu cách hoặc dấu phẩy, như 1 -2 hoặc [1, -2].",
+  ]
+}
+
 test "the question before forgetting gives both warnings, and each answer does as it says" {
   (answer, is_kept) = each(("Hủy", true), ("Xóa hết", false))
   tab = open_in_vietnamese("s1^5")
