@@ -35,12 +35,16 @@ pub spec fn in_symbols(text: [u8]) -> [Symbol]? {
 pub spec fn listed(text: [u8]) -> [Symbol]? {
   if text.strip_prefix("\{") is some(inside) { return bracketed(after_spaces(inside), "}") }
   if text.strip_prefix("[") is some(inside) { return bracketed(after_spaces(inside), "]") }
+  bare_list(text)
+}
+
+pub spec fn bare_list(text: [u8]) -> [Symbol]? {
   whole = try entries(text)
-  if whole.rest.size == 0 { whole.symbols } else { none }
+  if after_spaces(whole.rest).size == 0 { whole.symbols } else { none }
 }
 
 // Only a list in brackets may be empty.
-spec fn bracketed(text: [u8], closer: Str) -> [Symbol]? {
+pub spec fn bracketed(text: [u8], closer: Str) -> [Symbol]? {
   inside = if text.starts_with(closer) {
     Part { symbols: [], rest: text }
   } else {

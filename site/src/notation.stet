@@ -69,6 +69,16 @@ pub fn parse(line: Str) -> List<Written> {
   word
 }
 
+// Lists take no text away from the symbols: whatever means something without them is read as that.
+pub proof fn symbols_keep_their_meaning(line: Str) {
+  require grammar.in_symbols(grammar.after_mark(line)) is not none
+  claim if parse(line) returns word {
+    grammar.in_symbols(grammar.after_mark(line)) == symbols_of(word)
+  }
+
+  claim if style_of(line) returns style { style == :symbols }
+}
+
 pub fn starts_with_tilde(line: Str) -> Bool {
   claim result == grammar.has_tilde(line)
 
@@ -147,9 +157,22 @@ fn Reader.style(self) -> Style {
 
 // Reads the rest of the line as a list. After a mistake, `word` has the numbers that came before.
 fn Reader.list(edit self, edit word: List<Written>) {
+  proved require word.is_empty() and @style() != :symbols
+  spec meant = grammar.listed(old @unread())
+  claim if succeeds { meant == symbols_of(word) and word.size <= max_crossings }
+  claim if fails mistake { meant is none or is_over_a_limit(mistake) }
+
   (start, style) = (@at, @style())
   _ = @eat(style.opener)
   @skip_spaces()
+  spec inside = @unread()
+  prove meant
+    == if style == :bare {
+      grammar.bare_list(inside)
+    } else {
+      grammar.bracketed(inside, style.closer)
+    }
+
   if @is_at_a_number() { @entries(edit word) }
   if not @eat(style.closer) {
     fail if @rest().is_empty() { @mistake_since(start, :unclosed_group) } else { @not_in_list() }
@@ -161,7 +184,17 @@ fn Reader.list(edit self, edit word: List<Written>) {
 
 // Reads one number or more, and the spaces after the last.
 fn Reader.entries(edit self, edit word: List<Written>) {
+  proved require word.is_empty()
+  spec meant = grammar.entries(old @unread())
+  claim if succeeds {
+    is_read(meant, word, @unread()) and word.size <= max_crossings
+  }
+
+  claim if fails mistake { meant is none or is_over_a_limit(mistake) }
+
   loop {
+    invariant meant == grammar.joined(symbols_of(word), grammar.entries(@unread()))
+
     entry = @entry()
     if word.size >= max_crossings { fail Mistake { problem: :too_long, source: entry.source } }
     word.push(entry)
@@ -170,6 +203,9 @@ fn Reader.entries(edit self, edit word: List<Written>) {
 }
 
 fn Reader.entry(edit self) -> Written {
+  spec meant = grammar.entry(old @unread())
+  claim if succeeds { is_read(meant, [result], @unread()) } else { meant is none }
+
   start = @at
   is_inverse = @eat_any(minus_signs)
   number = @number(plain_digits) else fail @mistake_since(start, :missing_number)
@@ -179,6 +215,13 @@ fn Reader.entry(edit self) -> Written {
 
 // Skips what follows a number, and returns whether the list goes on. After a comma it has to.
 fn Reader.skip_separator(edit self) -> Bool {
+  spec next = grammar.after_separator(old @unread())
+  claim if succeeds {
+    result == (next is not none) and @unread() == (next else after_spaces(old @unread()))
+  }
+
+  claim if fails { next is some(rest) and grammar.entry(rest) is none }
+
   end_of_number = @at
   @skip_spaces()
   comma = @at
@@ -193,7 +236,11 @@ fn Reader.skip_separator(edit self) -> Bool {
   fail @not_in_list()
 }
 
-fn Reader.is_at_a_number(self) -> Bool { @is_at_any(minus_signs) or @is_at_any(plain_digits) }
+fn Reader.is_at_a_number(self) -> Bool {
+  claim result == grammar.starts_a_number(@unread())
+
+  @is_at_any(minus_signs) or @is_at_any(plain_digits)
+}
 
 fn Reader.is_at_any(self, texts: [Str]) -> Bool { texts.any(it => @rest().starts_with(it)) }
 
