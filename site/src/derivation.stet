@@ -145,6 +145,7 @@ pub fn Derivation.new(text: Str, least_strands: StrandCount = 1) -> Derivation {
   var strands_if_last: List<StrandCount> = [max(least_strands, strands_afresh(lines[..1], 0))]
   prove every at in 0..end_of_run(lines, 0) { fits(lines[at].word() else [], strands[0]) }
   for step in 0..lines.size - 1 {
+    // The lines before the first tilde share their strands.
     invariant every at, own in strands { at >= end_of_run(lines, 0) or own == strands[0] }
 
     verdict = judge(lines[step], lines[step + 1], strands[step], strands_if_last[step])

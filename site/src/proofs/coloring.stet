@@ -93,12 +93,16 @@ proof fn a_move_carries(before: [Symbol], after: [Symbol], kind: Kind, at: Int, 
 
   (head, tail) = (before[..at], before[at + kind.removed..])
   (left, right) = (before[at..at + kind.removed], after[at..at + kind.added])
+
+  // The words differ only in the two sides of the relation.
   prove before == head + left + tail and after == head + right + tail
   colors_join(head + left, tail, colors)
   colors_join(head + right, tail, colors)
   colors_join(head, left, colors)
   colors_join(head, right, colors)
   sides_color_alike(kind, left, right, loops_by_row(head, colors))
+
+  // Those color the rows alike, so both words close up or neither does.
   prove is_closed(before, colors) == is_closed(after, colors)
   if not is_closed(before, colors) { return }
 
