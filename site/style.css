@@ -156,7 +156,7 @@ main {
 .help header { display: flex; align-items: center; justify-content: space-between }
 .help h2 { font: 700 1.25rem var(--font-heading) }
 .notation { display: grid; grid-template-columns: minmax(6rem, 11.5rem) minmax(50%, 1fr); gap: 0.375rem 1rem }
-.notation dt { display: flex; flex-wrap: wrap; align-items: start; gap: 0.25rem }
+.notation dt { display: flex; flex-wrap: wrap; align-content: start; gap: 0.25rem }
 .notation dd, .sample p { margin: 0 }
 .sample { display: flex; flex-wrap: wrap; align-items: center; gap: 0.25rem 1rem }
 .sample .thumbnail { width: 11.5rem }

@@ -148,7 +148,7 @@
   "site/src/words.Say.help_power: Powers and groups, which are expanded into single crossings.": "Lũy thừa và dấu ngoặc, được khai triển thành từng điểm giao.",
   "site/src/words.Say.help_identity: The identity, which has no crossings.": "Phần tử đơn vị, không có điểm giao nào.",
   "site/src/words.Say.help_list: A list of numbers, here σ₁ σ₂⁻¹, with spaces or commas between them. A list is the whole word, so it takes no power and doesn't mix with symbols. The lines that the page writes below it are lists too.": "Một dãy số, ở đây là σ₁ σ₂⁻¹, với các số cách nhau bằng dấu cách hoặc dấu phẩy. Dãy số phải là cả từ, nên không có số mũ và không viết lẫn với ký hiệu. Các dòng mà trang viết bên dưới nó cũng là dãy số.",
-  "site/src/words.Say.help_short_list: Empty brackets are the identity. So is a lone 1, which is why σ₁ by itself needs its brackets.": "Cặp ngoặc rỗng là phần tử đơn vị. Số 1 đứng một mình cũng vậy, nên riêng σ₁ thì phải viết trong ngoặc.",
+  "site/src/words.Say.help_lone_one: The list of just σ₁ needs its brackets, since a lone 1 is the identity.": "Dãy số chỉ có σ₁ thì phải viết trong ngoặc, vì số 1 đứng một mình là phần tử đơn vị.",
   "site/src/words.Say.help_comment: A comment. A line may also start with “=”, or with “~” for a Markov move.": "Chú thích. Một dòng cũng có thể bắt đầu bằng dấu “=”, hoặc dấu “~” để dùng phép Markov.",
   "site/src/words.Say.help_moves: The permitted moves": "Các phép biến đổi được phép",
   "site/src/words.Say.help_steps: A step is accepted if it makes just one of these moves, in one place and in either direction. A step that isn't accepted may only need more lines.": "Một bước được chấp nhận nếu nó dùng đúng một phép dưới đây, tại một chỗ, theo chiều nào cũng được. Bước chưa được chấp nhận có thể chỉ cần thêm vài dòng.",

@@ -19,9 +19,9 @@ pub view Help(on.close) {
       <Spellings texts={["s1", "σ₁", `\sigma_1`]} meaning={say(:help_generator)}/>
       <Spellings texts={["s1^-1", "s1'", "σ₁⁻¹"]} meaning={say(:help_inverse)}/>
       <Spellings texts={["s1^3", "(s1 s2)^-2"]} meaning={say(:help_power)}/>
-      <Spellings texts={["e"]} meaning={say(:help_identity)}/>
+      <Spellings texts={["e", "1", "[]"]} meaning={say(:help_identity)}/>
       <Spellings texts={["1 -2", "[1, -2]", `{1,-2}`]} meaning={say(:help_list)}/>
-      <Spellings texts={["[]", "[1]"]} meaning={say(:help_short_list)}/>
+      <Spellings texts={["[1]", `{1}`]} meaning={say(:help_lone_one)}/>
       <Spellings texts={["# …"]} meaning={say(:help_comment)}/>
     </dl>
     <h2>{say(:help_moves)}</h2>

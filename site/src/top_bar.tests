@@ -66,13 +66,13 @@ test "the help sheet shows each move, and every spelling in it can be read" {
   spellings = tab.texts(css(".notation code"))
   tab.click("Close")
   tab.type("Braid words", spellings.join("\n"))
-  expect tab.count(css(".line .math")) == 14 and tab.count(css(".line .mistake")) == 0
+  expect tab.count(css(".line .math")) == 16 and tab.count(css(".line .mistake")) == 0
 }
 
 test "the help sheet explains lists and the lone 1, in either language" {
   (help, list, lone_one) = each(
-    ("Help", "A list of numbers, here σ₁ σ₂⁻¹,", "So is a lone 1"),
-    ("Trợ giúp", "Một dãy số, ở đây là σ₁ σ₂⁻¹,", "Số 1 đứng một mình cũng vậy"),
+    ("Help", "A list of numbers, here σ₁ σ₂⁻¹,", "a lone 1 is the identity"),
+    ("Trợ giúp", "Một dãy số, ở đây là σ₁ σ₂⁻¹,", "số 1 đứng một mình là phần tử đơn vị"),
   )
   tab = open_tab("/")
   if help != "Help" { tab.click("Tiếng Việt") }

@@ -142,7 +142,7 @@ pub table Say                                  | text: Literal? {
   help_power                                   | `Powers and groups, which are expanded into single crossings.`
   help_identity                                | `The identity, which has no crossings.`
   help_list                                    | `A list of numbers, here σ₁ σ₂⁻¹, with spaces or commas between them. A list is the whole word, so it takes no power and doesn't mix with symbols. The lines that the page writes below it are lists too.`
-  help_short_list                              | `Empty brackets are the identity. So is a lone 1, which is why σ₁ by itself needs its brackets.`
+  help_lone_one                                | `The list of just σ₁ needs its brackets, since a lone 1 is the identity.`
   help_comment                                 | `A comment. A line may also start with “=”, or with “~” for a Markov move.`
   help_moves                                   | `The permitted moves`
   help_steps                                   | `A step is accepted if it makes just one of these moves, in one place and in either direction. A step that isn't accepted may only need more lines.`
