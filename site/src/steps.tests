@@ -217,6 +217,17 @@ test "the missing moves below a bare list are bare lists, and the typed lines st
     == ["Line 1 on 3 strands and line 4 on 2 close to the same link, by 3 moves."]
 }
 
+test "a gap below the longest list is filled with a list that can be read" {
+  set_time_limit(120s)
+  start = "-11, ".repeat(296)
+  tab = open_with("e")
+  tab.press("ctrl+a")
+  tab.paste("Braid words", "[{start}1 2 1 -2]\n[{start}2 1]")
+  tab.click(look)
+  expect tab.value("Braid words").lines()[1] == "= [{start}2, 1, 2, -2]"
+  expect tab.texts(css(".conclusion")) == ["Lines 1 and 3 are the same braid, by 2 moves."]
+}
+
 test "a search for Markov moves that fails claims nothing, and is offered again for other strands" {
   set_time_limit(120s)
   tab = open_with("s1^3\n~ s1^-3")
