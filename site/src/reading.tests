@@ -1,5 +1,5 @@
 // Shared by the tests of the page.
-import test_tabs { BrowserTab, css, open_tab }
+import test_tabs { BrowserTab, css, open_tab, role }
 import ./band { Point }
 import ./tracing { Seen, read_crossings }
 
@@ -7,6 +7,11 @@ pub fn open_with(text: Str) -> BrowserTab {
   tab = open_tab("/")
   tab.type("Braid words", text)
   tab
+}
+
+pub fn choose(tab: BrowserTab, example: Str) {
+  tab.click("Examples")
+  tab.click(role(:menuitem, example))
 }
 
 pub fn link_from(tab: BrowserTab) -> Text {

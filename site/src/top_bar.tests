@@ -1,12 +1,7 @@
-import test_tabs { BrowserTab, css, open_tab, role }
-import ./reading { open_with }
+import test_tabs { css, open_tab }
+import ./reading { choose, open_with }
 
 with test_tabs
-
-fn choose(tab: BrowserTab, example: Str) {
-  tab.click("Examples")
-  tab.click(role(:menuitem, example))
-}
 
 test "each knot or link has the loops and the linking numbers that the books give it" {
   tab = open_tab("/")
