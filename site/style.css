@@ -131,7 +131,7 @@ main {
 
 /* Selecting and rewriting */
 
-.bench { grid-area: bench; min-height: 11rem; outline: none }
+.bench { grid-area: bench; outline: none }
 .bench > header { flex-wrap: nowrap; align-items: baseline; gap: 0.75rem }
 .bench > header > button { align-self: start; margin-top: 0.25rem }
 .strip { flex: 1; display: flex; flex-wrap: wrap; gap: 3px; max-height: 5rem; padding: 3px; overflow-y: auto; user-select: none }
@@ -139,10 +139,12 @@ main {
 .symbol:hover { background: var(--muted) }
 .symbol[aria-pressed="true"] { border-color: color-mix(in oklab, var(--highlight) 70%, var(--foreground)); background: var(--highlight); color: var(--foreground) }
 
+/* Its height mustn't depend on the selection, or the strip and the drawing would move under the pointer. */
+.choices { flex: none; display: flex; flex-direction: column; gap: 0.625rem; height: 7rem }
 .bench .empty { flex: 1; display: grid; place-content: center; padding: 0; font-size: 0.875rem }
 .advice { display: flex; flex-wrap: wrap; align-items: center; gap: 0.25rem; margin: -0.375rem 0 }
 .advice .hint { flex: 1 1 14rem }
-.offers { display: flex; gap: 0.5rem; margin: 0 -3px; padding: 3px; overflow-x: auto; list-style: none }
+.offers { display: flex; gap: 0.5rem; margin: 0 -3px; padding: 3px; overflow: auto; scrollbar-width: thin; list-style: none }
 .offers li { flex: none; margin: 0 }
 .offer { gap: 0.875rem; height: 3.75rem; padding: 0 0.75rem; text-align: start }
 .offer small { margin-left: 0.25rem; color: var(--muted-foreground); font-weight: 400 }
@@ -180,9 +182,10 @@ main {
   .bench > header { flex-wrap: wrap; gap: 0.25rem }
   .strip { flex-basis: 100%; order: 1; max-height: 9rem }
   .symbol { height: 2.5rem }
+  .choices { height: 14rem }
   .advice { margin: 0 }
   .advice .hint { flex-basis: 100% }
-  .offers { flex-direction: column; max-height: 17rem }
+  .offers { flex-direction: column }
   .offer { justify-content: start; width: 100%; height: auto; padding-block: 0.375rem; white-space: normal }
   .offer small { white-space: nowrap }
   .offer .side { width: 3.25rem }

@@ -29,14 +29,16 @@ pub view Bench() {
         <Icon name={icons.x}/>
       </button>
     </header>
-    match (notebook.word, selection.positions) {
-      (some([]), _) => <div class="advice">
-        <p class="hint">{say(:empty_word)}</p>
-        <InsertMenu label={say(:insert)} word={[]} at={0}/>
-      </div>
-      (some(word), [_, ..]) => <Choices word={word} selected={selection.positions}/>
-      else => <p class="empty">{say(:select_hint)}</p>
-    }
+    <div class="choices">
+      match (notebook.word, selection.positions) {
+        (some([]), _) => <div class="advice">
+          <p class="hint">{say(:empty_word)}</p>
+          <InsertMenu label={say(:insert)} word={[]} at={0}/>
+        </div>
+        (some(word), [_, ..]) => <Choices word={word} selected={selection.positions}/>
+        else => <p class="empty">{say(:select_hint)}</p>
+      }
+    </div>
   </section>
 }
 

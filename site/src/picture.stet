@@ -23,6 +23,8 @@ pub view Picture() {
 
   // A selection that was made in the drawing is already where the student is looking.
   var picked_here = List<Int>()
+  var last_picked: Int? = none
+  var zoom_at_press: Zoom? = none
 
   live diagram = Diagram(notebook.weave, joining.bend)
 
@@ -46,7 +48,7 @@ pub view Picture() {
     show_crossing(selection.positions.first() else 0)
   }
 
-  // The frame may shrink to make room for the selection's rewrites.
+  // The frame may shrink just after a rewrite, if that adds a row to the strip.
   task follow_the_selection {
     restart on selection.positions, @frame
     if selection.positions == @picked_here { return }
@@ -59,6 +61,13 @@ pub view Picture() {
     @zoom = @framing.bring_into_view(@zoom, crossing)
   }
 
+  fn note_pick(at: Int) {
+    // The frame zooms at two quick clicks even if they're a little apart, as two crossings may be.
+    if @zoom_at_press.take() is some(zoom) and at != @last_picked { @zoom = zoom }
+    @last_picked = at
+    @picked_here = selection.positions
+  }
+
   fn measure(element: HTMLElement) {
     size = element.get_bounding_client_rect()
     @frame = Point { x: max(size.width, 1.0), y: max(size.height, 1.0) }
@@ -68,13 +77,14 @@ pub view Picture() {
     class="viewport"
     tabindex="-1"
     on.mount={ResizeObserver(_ => measure(element)).observe(element)}
+    on.pointerdown={@zoom_at_press = @zoom}
   >
     <Zoomable label={say(:drawing)} zoom={edit @zoom} fills={true} most={@framing.most_zoom()}>
       <Drawing
         diagram={@diagram}
         labels={@labels}
         framing={@framing}
-        on.pick={@picked_here = selection.positions}
+        on.pick={note_pick(value)}
       />
     </Zoomable>
     for side in Side.all {
@@ -98,7 +108,7 @@ view More(side: Side, on.pan) {
   </div>
 }
 
-view Drawing(diagram: Diagram, labels: [Point], framing: Framing, on.pick) {
+view Drawing(diagram: Diagram, labels: [Point], framing: Framing, on.pick: Int) {
   live weave = notebook.weave
   live description = if joining.is_joined {
     say(:ring_picture(joining.closure.loops.size, @weave.word.size))
@@ -145,7 +155,7 @@ view Drawing(diagram: Diagram, labels: [Point], framing: Framing, on.pick) {
         r="26"
         on.click={
           selection.tap(at, event.shift)
-          on.pick()
+          on.pick(at)
         }
       />
     }

@@ -6,6 +6,7 @@ import ./words { say }
 
 pub view Strip(word: [Symbol]) {
   var dragged_from: Int? = none
+  var has_dragged = false
   var last_focused = 0
 
   // Only one symbol is a stop for the Tab key, since there may be hundreds.
@@ -17,6 +18,23 @@ pub view Strip(word: [Symbol]) {
       await Window.wait_for(["pointerup", "pointercancel", "blur"])
       @dragged_from = none
     }
+  }
+
+  fn press(at: Int, pointer: PointerEvent) {
+    @has_dragged = false
+    if pointer.button == 0 and not pointer.touch { @dragged_from = at }
+  }
+
+  fn drag_to(at: Int) {
+    from = @dragged_from else return
+    @has_dragged = true
+    selection.stretch(from, at)
+  }
+
+  // A drag that comes back to where it began ends in a click, which would unselect that symbol.
+  fn click(at: Int, pointer: PointerEvent) {
+    is_by_key = pointer.click_count == 0
+    if is_by_key or not @has_dragged { selection.tap(at, pointer.shift) }
   }
 
   fn move_by_key(from: Int, key: KeyEvent) {
@@ -41,9 +59,9 @@ pub view Strip(word: [Symbol]) {
         tabindex={if at == @tab_stop { 0 } else { -1 }}
         aria-label={say(:symbol_at(printed_symbol(symbol), at + 1))}
         aria-pressed={selection.positions.has(at)}
-        on.click={selection.tap(at, event.shift)}
-        on.pointerdown={if event.button == 0 and not event.touch { @dragged_from = at }}
-        on.pointerenter={if @dragged_from is some(from) { selection.stretch(from, at) }}
+        on.click={click(at, event)}
+        on.pointerdown={press(at, event)}
+        on.pointerenter={drag_to(at)}
         on.focus={@last_focused = at}
         on.keydown={move_by_key(at, event)}
       >
