@@ -1,6 +1,6 @@
 import random
-import test_tabs { BrowserTab, css }
-import ./reading { open_with }
+import test_tabs { BrowserTab, css, open_tab, wait }
+import ./reading { choose, erase, key_in, open_with }
 
 with test_tabs
 
@@ -10,17 +10,6 @@ fn start_with(text: Str) -> BrowserTab {
   tab.click(css("h1"))
   tab.press_in("Braid words", "ctrl+end")
   tab
-}
-
-// Types at the caret, where `BrowserTab.type` would replace everything.
-fn key_in(tab: BrowserTab, text: Str) {
-  for key in text.chars {
-    tab.press(match key {
-      '\n' => "enter"
-      ' ' => "space"
-      else => "{key}"
-    })
-  }
 }
 
 fn text_after(tab: BrowserTab, button: Str) -> Text {
@@ -75,6 +64,43 @@ test "a link that opens while the editor has the focus ends the step of typing" 
   tab.press_in("Braid words", "ctrl+end")
   key_in(tab, " s4")
   for text in ["s3", "s1 s2", "s1"] { expect text_after(tab, "Undo") == text }
+}
+
+fn text_after_key(tab: BrowserTab, key: Str) -> Text {
+  tab.press_in("Braid words", key)
+  tab.value("Braid words")
+}
+
+test "Ctrl+Z takes back an example, and adds nothing that was erased before it" {
+  tab = open_tab("/")
+  erase(tab)
+  key_in(tab, "s2")
+  erase(tab)
+  choose(tab, "Hopf link")
+  expect text_after_key(tab, "ctrl+z") == ""
+  expect text_after_key(tab, "ctrl+y") == "# Hopf link\ns1^2"
+}
+
+test "Ctrl+Z takes back a rewrite and a paste, and Ctrl+Shift+Z brings them back" {
+  tab = open_tab("/")
+  erase(tab)
+  tab.paste("Braid words", "s1 s2 s1")
+  tab.press("ctrl+a")
+  wait(100ms)
+  tab.click(css(".offer"))
+  for text in ["s1 s2 s1", ""] { expect text_after_key(tab, "ctrl+z") == text }
+  for text in ["s1 s2 s1", "s1 s2 s1\n= s2 s1 s2"] {
+    expect text_after_key(tab, "ctrl+shift+z") == text
+  }
+}
+
+test "Ctrl+Y brings back all that Ctrl+Z took" {
+  tab = open_tab("/")
+  example = tab.value("Braid words")
+  erase(tab)
+  key_in(tab, "s1 s2 s1")
+  for text in ["", example] { expect text_after_key(tab, "ctrl+z") == text }
+  for text in ["", "s1 s2 s1"] { expect text_after_key(tab, "ctrl+y") == text }
 }
 
 type Stroke =

@@ -9,6 +9,22 @@ pub fn open_with(text: Str) -> BrowserTab {
   tab
 }
 
+// Types at the caret, where `BrowserTab.type` would replace everything.
+pub fn key_in(tab: BrowserTab, text: Str) {
+  for key in text.chars {
+    tab.press(match key {
+      '\n' => "enter"
+      ' ' => "space"
+      else => "{key}"
+    })
+  }
+}
+
+pub fn erase(tab: BrowserTab) {
+  tab.press_in("Braid words", "ctrl+a")
+  tab.press("backspace")
+}
+
 pub fn choose(tab: BrowserTab, example: Str) {
   tab.click("Examples")
   tab.click(role(:menuitem, example))
