@@ -205,3 +205,64 @@ test "whatever is typed, Undo goes back a step at a time, and Redo retraces the 
   for text in model.starts[1..] { expect text_after(tab, "Redo") == text }
   expect tab.is_disabled("Redo")
 }
+
+type Deed = write | erase | paste | example | rewrite | add_strand | undo | redo | undo_elsewhere
+
+fn carry_out(tab: BrowserTab, deed: Deed, count: Int, uses_keys: Bool) {
+  match deed {
+    :write => {
+      tab.press_in("Braid words", ["ctrl+end", "ctrl+home"][count % 2])
+      key_in(tab, ["\n{count % 10}", "s"][count % 2])
+    }
+    :erase => erase(tab)
+    :paste => {
+      tab.press_in("Braid words", "ctrl+end")
+      tab.paste("Braid words", "\ns1 s3")
+    }
+    :example => choose(tab, ["Hopf link", "Neighbors are conjugate"][count % 2])
+    :rewrite => if tab.is_enabled("Markov moves") {
+      tab.click("Markov moves")
+      tab.click(css("[role=menuitem]:first-of-type", showing: "w"))
+    }
+    :add_strand => if tab.is_enabled("Add a strand") { tab.click("Add a strand") }
+    :undo if uses_keys => tab.press_in("Braid words", ["ctrl+z", "meta+z"][count % 2])
+    :redo if uses_keys => {
+      tab.press_in("Braid words", ["ctrl+y", "ctrl+shift+z", "meta+y", "meta+shift+z"][count % 4])
+    }
+    :undo => if tab.is_enabled("Undo") { tab.click("Undo") }
+    :redo => if tab.is_enabled("Redo") { tab.click("Redo") }
+
+    // Outside the editor these keys are the browser's own commands, which would act on the editor.
+    :undo_elsewhere => {
+      tab.click(css("h1"))
+      if uses_keys { tab.press(["ctrl+z", "ctrl+shift+z"][count % 2]) }
+    }
+  }
+}
+
+// That has the line on show, its strands, and which buttons are disabled. The bench has the
+// selection, which any caret in the editor clears, and the keys need one there.
+fn outside_the_bench(tab: BrowserTab) -> List<Text> {
+  screen = tab.screen()
+  (above, some(rest)) = screen.cut_text("\nRewrite") else panic("the page has a bench")
+  [above] + tab.texts(css(".facts, .derivation"))
+}
+
+test "whatever was done, the keys do just what the buttons do, and show only texts from before" {
+  set_time_limit(300s)
+  var rng = random.new(each(0..3))
+  (by_keys, by_buttons) = (open_tab("/"), open_tab("/", browser: "other"))
+  var held = Set.of([by_keys.value("Braid words")])
+  deeds = Deed.all[..] + [Deed.write, :undo, :undo, :undo, :redo, :redo]
+  for count in 0..40 {
+    deed = deeds[rng.below(deeds.size)]
+    carry_out(by_keys, deed, count, true)
+    carry_out(by_buttons, deed, count, false)
+    wait(100ms)
+    expect outside_the_bench(by_keys) == outside_the_bench(by_buttons)
+    text = by_keys.value("Braid words")
+    expect text == by_buttons.value("Braid words")
+    if deed is :undo | :redo | :undo_elsewhere { expect held.has(text) }
+    held.add(text)
+  }
+}
