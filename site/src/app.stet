@@ -18,7 +18,7 @@ view Page() {
   // In the editor, Escape is how the keyboard gets out, on its way to the rewrites.
   <div class="app" on.keydown.escape={if not event.in_text_field { selection.clear() }}>
     <TopBar/>
-    // An editor that stayed would give forgotten work back to the browser's own Ctrl+Z.
+    // An editor that stayed would keep forgotten work in the browser's own history of its edits.
     <main key={keeping.fresh_starts}>
       <Editor/>
       <Stage/>

@@ -98,13 +98,25 @@ pub fn remove_strand() {
   @draft.least_strands = if @strands - 1 > @fewest_strands { @strands - 1 } else { 1 }
 }
 
-// These are the browser's names for the edits that aren't typed: a paste, a drop, or its own undo.
-fn is_typed(input_type: Str) -> Bool {
-  not input_type.starts_with("insertFrom") and not input_type.starts_with("history")
+// The browser's name for an edit, such as "insertFromPaste" or "historyUndo".
+fn type_of(input: Event) -> Text { input.as<InputEvent>()?.input_type else "" }
+
+// The letter of a key that's pressed with Ctrl or Cmd. On a keyboard that has no Latin letters, it
+// goes by the key's place. Ctrl with Alt is how some keyboards type accents.
+fn shortcut_letter(key: KeyEvent) -> Text? {
+  if key.alt or not (key.ctrl or key.meta) { return none }
+  letter = if key.key.size == 1 { key.key[..] } else { try key.code.strip_prefix("Key") }
+  letter.lower_ascii()
 }
 
 fn line_at(field: HTMLTextAreaElement, position: Int) -> Int {
   String.slice(field.value, 0, position).count("\n") + 1
+}
+
+// The drawing follows the caret, which a new text in the field would otherwise send to its end.
+fn put_caret_on_line() {
+  lines = @draft.text.split('\n').list()
+  Window.place_caret("editor", lines[..@draft.caret_line.clamp(0, lines.size)].join("\n"))
 }
 
 // This is here, and not with the other views, since only this file can tie a field to `draft`.
@@ -122,7 +134,7 @@ pub view Field(on.select: Span) {
     change = Edit {
       selected: @selected_lines,
       caret_line: line_at(field, field.selection_end),
-      is_typed: is_typed(input.as<InputEvent>()?.input_type else ""),
+      is_typed: not type_of(input).starts_with("insertFrom"),
     }
 
     @history.note(change, @draft)
@@ -140,7 +152,33 @@ pub view Field(on.select: Span) {
     on.select(range)
   }
 
+  fn undo_or_redo(key: KeyEvent) {
+    before = copy @draft
+    match (shortcut_letter(key), key.shift) {
+      (some("z"), false) => undo()
+      (some("z"), true) | (some("y"), false) => redo()
+      else => return
+    }
+
+    key.prevent_default()
+    if @draft != before { put_caret_on_line() }
+  }
+
+  // The browser's own Undo and Redo know nothing of what the page has written, and would garble it.
+  // A script can run them with no beforeinput, and then the text has to be put back.
+  fn refuse_history(input: Event) {
+    if not type_of(input).starts_with("history") { return }
+    input.prevent_default()
+    input.stop_propagation()
+    field = input.target?.as<HTMLTextAreaElement>() else return
+    if field.value == @draft.text { return }
+    field.value = @draft.text
+    put_caret_on_line()
+  }
+
   fn listen(element: HTMLElement) {
+    element.on_beforeinput(input => refuse_history(input), capture: true)
+    element.on_input(input => refuse_history(input), capture: true)
     document.on_selectionchange(_ => follow_caret())
     element.on_beforeinput(_ => note_selection())
 
@@ -151,10 +189,12 @@ pub view Field(on.select: Span) {
 
   <div on.mount={listen(element)}>
     <code_view.CodeField
+      id="editor"
       aria-label={say(:editor)}
       aria-describedby="editor-hint"
       value={edit @draft.text}
       marks={@marks}
+      on.keydown={undo_or_redo(event)}
       on.pointerup={follow_caret()}
       on.blur={@history.settle(@draft)}
     />
