@@ -1,5 +1,5 @@
 import test_tabs { BrowserTab, TabStorageArea, css, open_blank_tab, open_tab, role, wait }
-import ./reading { link_from, open_with }
+import ./reading { link_from, listed, open_with }
 
 with test_tabs
 
@@ -98,13 +98,6 @@ test "whatever takes the place of someone's work, they can get it back on anothe
   tab = open_tab("/")
   expect tab.value("Braid words") == "s3"
   expect can_get_back(tab, "s1 s5 s1")
-}
-
-fn listed(tab: BrowserTab, menu: Str = "Earlier work") -> List<Text> {
-  tab.click(menu)
-  captions = tab.texts(css(".sheet-caption"))
-  tab.press("escape")
-  captions
 }
 
 test "tabs that take turns to type leave one text each, the latest first" {

@@ -30,6 +30,14 @@ pub fn choose(tab: BrowserTab, example: Str) {
   tab.click(role(:menuitem, example))
 }
 
+// The captions in Earlier work.
+pub fn listed(tab: BrowserTab, menu: Str = "Earlier work") -> List<Text> {
+  tab.click(menu)
+  captions = tab.texts(css(".sheet-caption"))
+  tab.press("escape")
+  captions
+}
+
 pub fn link_from(tab: BrowserTab) -> Text {
   tab.click("Copy link")
   "/#{tab.copied()?.cut('#').1 else panic("a link has been copied")}"
