@@ -1,5 +1,6 @@
 // The panel in which the derivation is typed.
 import icons { Icon }
+import ./keeping
 import ./notebook
 import ./selection
 import ./steps { NearVerdict }
@@ -26,7 +27,10 @@ pub view Editor() {
         <Icon name={icons.redo_2}/>
       </button>
     </header>
-    <notebook.Field on.select={selection.select_text(value)}/>
+    <notebook.Field
+      on.select={selection.select_text(value)}
+      on.remove={keeping.shelve(value.0, value.1)}
+    />
     <NearVerdict/>
     <p id="editor-hint" class="hint">{say(:editor_hint)}</p>
   </section>

@@ -12,7 +12,7 @@ import ./joining
 import ./journal { Draft }
 import ./notebook
 import ./selection
-import ./shelf { Sheet, Shelf }
+import ./shelf { Change, Sheet, Shelf, Trail }
 import ./words { say }
 
 data Kept { text: Text, strands: StrandCount = 1, line: Int = 1, is_joined: Bool = false }
@@ -30,8 +30,7 @@ live on_shelf = storage.slot("braids.shelf", Shelf {})
 live times_forgotten = storage.slot("braids-forgotten", 0)
 live times_heard = storage.slot("braids-forgotten", 0, area: :tab)
 
-// The text that this tab last put on the shelf, if going on with it is to replace it there.
-var own_text: Text? = none
+var trail = Trail {}
 
 pub live earlier_work = @on_shelf.value.sheets.filter(it => it.text != notebook.draft.text)
 
@@ -53,19 +52,16 @@ fn Kept.draft(self) -> Draft {
   Draft { text, least_strands: @strands, caret_line: @line }
 }
 
-fn shelve() {
-  (sheet, revises) = (Sheet { text: @work.text, strands: @work.strands }, copy @own_text)
-  @own_text = none
-
-  // Neither is anyone's work, so whatever was there before stays on the shelf.
-  if sheet.text.is_blank() or Example.all.any(it => it.text() == sheet.text) { return }
-  if @on_shelf.change(it => it.put(sheet, revises)) { @own_text = sheet.text }
+pub fn shelve(text: Str, change: Change) {
+  (sheet, so_far) = (Sheet { text, strands: @work.strands }, copy @trail)
+  examples = Example.all.map(it => it.text())
+  @trail = @on_shelf.change(it => it.follow(so_far, sheet, change, examples))
 }
 
 // Turns to other work, and leaves the present work on the shelf.
 pub fn open(draft: Draft) {
-  shelve()
-  @own_text = none
+  shelve(@work.text, :revised)
+  @trail = Trail {}
   notebook.change_to(draft)
 }
 
@@ -97,7 +93,7 @@ pub fn forget() {
 }
 
 fn start_over() {
-  @own_text = none
+  @trail = Trail {}
   notebook.start_from(notebook.first_draft())
   joining.reset()
   selection.clear()
@@ -144,7 +140,7 @@ task save {
 
   @in_this_tab.set(@work)
   @in_any_tab.set(@work)
-  shelve()
+  shelve(@work.text, :revised)
 }
 
 task open_link {

@@ -104,9 +104,13 @@ test "tabs that take turns to type leave one text each, the latest first" {
   set_time_limit(120s)
   (first, second) = (open_tab("/"), open_tab("/"))
   expect listed(first) == []
-  for power in 1..=3 {
-    first.type("Braid words", "s1^{power}")
-    second.type("Braid words", "s2^{power}")
+  first.type("Braid words", "s1^1")
+  second.type("Braid words", "s2^1")
+  for power in 2..=3 {
+    for tab in [first, second] {
+      tab.press_in("Braid words", "backspace")
+      tab.press("{power}")
+    }
   }
 
   second.click("Add a strand")

@@ -7,6 +7,7 @@ import ./examples { Example }
 import ./journal { Draft, Edit, Journal }
 import ./markov_offers { with_markov_line }
 import ./notation { Span }
+import ./shelf { Change }
 import ./words { say }
 import ./weave { Weave }
 
@@ -113,6 +114,12 @@ fn line_at(field: HTMLTextAreaElement, position: Int) -> Int {
   String.slice(field.value, 0, position).count("\n") + 1
 }
 
+// Spaces and blank lines around the selection don't count.
+fn is_all_selected(field: HTMLTextAreaElement) -> Bool {
+  (start, end) = (field.selection_start, field.selection_end)
+  start < end and String.slice(field.value, start, end).trim() == field.value.trim()
+}
+
 // The drawing follows the caret, which a new text in the field would otherwise send to its end.
 fn put_caret_on_line() {
   lines = @draft.text.split('\n').list()
@@ -121,12 +128,36 @@ fn put_caret_on_line() {
 
 // This is here, and not with the other views, since only this file can tie a field to `draft`.
 // `on.select` gets the part of the text that's selected, which is empty for a plain caret.
-pub view Field(on.select: Span) {
+// `on.remove` gets what a deletion, or typing over everything, leaves, before `draft` has it.
+pub view Field(on.select: Span, on.remove: (Text, Change)) {
   var selected_lines = (1, 1)
+  var is_overwriting = false
 
   fn note_selection() {
     field = document.active_element?.as<HTMLTextAreaElement>() else return
     @selected_lines = (line_at(field, field.selection_start), line_at(field, field.selection_end))
+  }
+
+  fn note_overwriting(event: Event) {
+    // An input method selects what it has composed so far, each time that it replaces it.
+    if event.as<InputEvent>()?.is_composing == true { return }
+    field = event.target?.as<HTMLTextAreaElement>() else return
+    @is_overwriting = is_all_selected(field)
+  }
+
+  fn note_removal(input: Event) {
+    field = input.target?.as<HTMLTextAreaElement>() else return
+
+    // On a phone, Backspace in a word may come as a shorter composition.
+    is_shortened = type_of(input) == "insertCompositionText"
+      and field.value.char_count() < @draft.text.char_count()
+    if @is_overwriting and type_of(input).starts_with("insert") {
+      on.remove((field.value, :overwritten))
+    } else if is_shortened or type_of(input).starts_with("delete") {
+      on.remove((field.value, :deleted))
+    }
+
+    @is_overwriting = false
   }
 
   fn note_edit(input: Event) {
@@ -181,6 +212,10 @@ pub view Field(on.select: Span) {
     element.on_input(input => refuse_history(input), capture: true)
     document.on_selectionchange(_ => follow_caret())
     element.on_beforeinput(_ => note_selection())
+    element.on_beforeinput(input => note_overwriting(input))
+    element.on_compositionstart(start => note_overwriting(start))
+    element.on_paste(paste => note_overwriting(paste))
+    element.on_input(input => note_removal(input), capture: true)
 
     // The field makes the edits for Enter and Tab itself, and those have no beforeinput.
     element.on_keydown(_ => note_selection(), capture: true)

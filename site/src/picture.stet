@@ -80,12 +80,7 @@ pub view Picture() {
     on.pointerdown={@zoom_at_press = @zoom}
   >
     <Zoomable label={say(:drawing)} zoom={edit @zoom} fills={true} most={@framing.most_zoom()}>
-      <Drawing
-        diagram={@diagram}
-        labels={@labels}
-        framing={@framing}
-        on.pick={note_pick(value)}
-      />
+      <Drawing diagram={@diagram} labels={@labels} framing={@framing} on.pick={note_pick(value)}/>
     </Zoomable>
     for side in Side.all {
       if @framing.has_more(@zoom, side) {
