@@ -1,5 +1,5 @@
 import test_tabs { BrowserTab, TabStorageArea, css, open_blank_tab, open_tab, role, wait }
-import ./reading { link_from, listed, open_with }
+import ./reading { choose, link_from, listed, open_with }
 
 with test_tabs
 
@@ -238,14 +238,33 @@ test "copies of what couldn't be read are forgotten too, and other pages' keys a
   expect not all_stored(tab).contains("s1^") and tab.stored(:local, "braidsmith") == "kept"
 }
 
-test "another tab that's open keeps what's in its editor, and saves nothing else again" {
-  set_time_limit(120s)
-  (other, tab) = (open_with("s2^3"), open_with("s1^5"))
-  expect listed(other) == ["s1^5"]
-  forget_in(tab)
-  expect other.value("Braid words") == "s2^3" and listed(other) == []
-  other.reload()
-  expect other.value("Braid words") == "s2^3" and not all_stored(other).contains("s1^5")
+const answer = "s1 s2 s1 # my answer\n= s2 s1 s2"
+
+fn copy_storage(area: TabStorageArea, from: BrowserTab, to: BrowserTab, is_heard: Bool = true) {
+  for key in to.stored_keys(area) + from.stored_keys(area) {
+    to.store(area, key, from.stored(area, key), is_heard: is_heard)
+  }
+}
+
+test "another tab starts over too, whether it's open or is closed and reopened" {
+  set_time_limit(180s)
+  (has_moved_on, is_closed) = each((false, false), (true, false), (false, true))
+  first = open_with(answer)
+  if has_moved_on { choose(first, "Hopf link") }
+  forget_in(open_tab("/"))
+
+  tab = if is_closed { open_blank_tab() } else { first }
+  if is_closed {
+    copy_storage(:tab, first, tab)
+    first.close()
+    tab.visit("/")
+  }
+
+  expect_first_visit(tab)
+  expect not all_stored(tab).contains("my answer")
+  tab.type("Braid words", "s1^5")
+  tab.reload()
+  expect tab.value("Braid words") == "s1^5"
 }
 
 test "a closed tab that's reopened has its own work, unless that has been forgotten since" {
