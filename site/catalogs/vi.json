@@ -137,7 +137,7 @@
   "site/src/words.Say.broken_link: That link is incomplete, so nothing was opened.": "Đường dẫn không đầy đủ, nên chưa mở được gì.",
   "site/src/words.Say.forget: Forget my work": "Xóa bài của tôi",
   "site/src/words.Say.forget_question: Forget all your work in this browser?": "Xóa toàn bộ bài của bạn trong trình duyệt này?",
-  "site/src/words.Say.forget_detail: The present text and all earlier work will be erased. This can't be undone. Another tab that's open keeps what's in its own editor, and may save that again.": "Bài hiện tại và mọi bài đã làm sẽ bị xóa. Việc này không thể hoàn tác. Một thẻ khác đang mở vẫn giữ nội dung trong ô soạn thảo của nó, và có thể lưu lại nội dung ấy.",
+  "site/src/words.Say.forget_detail: The present text and all earlier work will be erased. This can't be undone. The page's other tabs in this browser are cleared too.": "Bài hiện tại và mọi bài đã làm sẽ bị xóa. Việc này không thể hoàn tác. Nội dung ở các thẻ khác của trang này trong trình duyệt cũng sẽ bị xóa.",
   "site/src/words.Say.forget_accept: Forget it all": "Xóa hết",
   "site/src/words.Say.forget_decline: Cancel": "Hủy",
   "site/src/words.Say.help: Help": "Trợ giúp",

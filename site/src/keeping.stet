@@ -25,10 +25,11 @@ live in_any_tab = storage.slot("braids", Kept { text: "" })
 // Those two hold one text each. This has the rest, from every tab.
 live on_shelf = storage.slot("braids.shelf", Shelf {})
 
-// A tab that's closed, or has gone on to another page, has work that no other tab can erase. So it
-// compares these when it comes back, to learn whether that work was forgotten meanwhile.
-live times_forgotten = storage.slot("braids-forgotten", 0)
-live times_heard = storage.slot("braids-forgotten", 0, area: :tab)
+// No tab can erase another's work. So forgetting leaves a mark for them all, which is a number that
+// only rises. A tab's storage, and a page's memory, each have the mark that their work came after.
+live latest_mark = storage.slot("braids-forgotten", 0)
+live tab_mark = storage.slot("braids-forgotten", 0, area: :tab)
+var known_mark = 0
 
 var trail = Trail {}
 
@@ -53,6 +54,7 @@ fn Kept.draft(self) -> Draft {
 }
 
 pub fn shelve(text: Str, change: Change) {
+  if is_behind() { return }
   (sheet, so_far) = (Sheet { text, strands: @work.strands }, copy @trail)
   examples = Example.all.map(it => it.text())
   @trail = @on_shelf.change(it => it.follow(so_far, sheet, change, examples))
@@ -80,24 +82,57 @@ pub action ask_to_forget() {
 }
 
 pub fn forget() {
-  // Beside its own key, a slot may leave a copy of what it couldn't read, as in "braids.unread".
-  // Other keys may belong to other pages on the same host.
-  for area in [page.StorageArea.local, :tab] {
-    for key in Storage.keys(area) {
-      if key.cut('.').0 == "braids" { _ = Storage.set(area, key, none) }
-    }
-  }
+  for area in [page.StorageArea.local, :tab] { erase(area) }
 
-  @times_forgotten.change(it => it += 1)
+  // It's later than any before it, even if the clock has been put back or the storage cleared.
+  least = max(Clock.now().ms(), @known_mark + 1)
+  @latest_mark.change(it => it = max(it + 1, least))
   start_over()
 }
 
+// Beside its own key, a slot may leave a copy of what it couldn't read, as in "braids.unread".
+// Other keys may belong to other pages on the same host.
+fn erase(area: page.StorageArea) {
+  for key in Storage.keys(area) {
+    if key.cut('.').0 == "braids" { _ = Storage.set(area, key, none) }
+  }
+}
+
+// Whether what this page holds has been forgotten. It looks afresh, since a tab that's asleep may
+// not be told.
+fn is_behind() -> Bool {
+  @latest_mark.read_again()
+  @latest_mark.value > @known_mark
+}
+
+// Erases what this tab has stored, if that's from before the latest forgetting.
+fn take_in_mark() {
+  @known_mark = @latest_mark.value
+  @tab_mark.read_again()
+  if @tab_mark.value < @known_mark {
+    erase(:tab)
+    @tab_mark.set(@known_mark)
+  }
+
+  @in_this_tab.read_again()
+}
+
 fn start_over() {
+  take_in_mark()
   @trail = Trail {}
   notebook.start_from(notebook.first_draft())
   joining.reset()
   selection.clear()
   @fresh_starts += 1
+}
+
+fn catch_up() {
+  if not is_behind() { return }
+  start_over()
+  @on_shelf.read_again()
+
+  // A page that Back has woken shares its tab with a later one, where work may have begun since.
+  resume(@in_this_tab.found)
 }
 
 fn resume(found: Kept?) {
@@ -107,39 +142,31 @@ fn resume(found: Kept?) {
 }
 
 task restore {
-  own = if @times_heard.value == @times_forgotten.value { @in_this_tab.found } else { none }
-  resume(own else @in_any_tab.found)
+  is_new_tab = @in_this_tab.found is none
+  take_in_mark()
+  resume(if is_new_tab { @in_any_tab.found } else { @in_this_tab.found })
   @has_started = true
 }
 
 task hear_forgetting {
   run while @has_started
-  restart on @times_forgotten.value
 
-  @times_heard.set(@times_forgotten.value)
-}
-
-// The browser's Back may wake the page just as it was left, without loading it again.
-task come_back {
   loop {
-    await Window.wait_for(["pagehide"])
-    times = @times_forgotten.value
-    await Window.wait_for(["pageshow"])
-    @times_forgotten.read_again()
-    if @times_forgotten.value == times { continue }
-
-    start_over()
-    @in_any_tab.read_again()
-    resume(@in_any_tab.found)
+    await Window.wait_for(["storage", "pageshow", "visibilitychange", "focus"])
+    catch_up()
   }
 }
 
 task save {
   run while @has_started
-  restart on @work
+  restart on @work, @fresh_starts
 
+  if is_behind() { return catch_up() }
   @in_this_tab.set(@work)
-  @in_any_tab.set(@work)
+
+  // A tab that has only just started over mustn't hide the latest work from a new one.
+  is_untouched = notebook.draft == notebook.first_draft() and not joining.is_joined
+  if not is_untouched or notebook.can_undo or notebook.can_redo { @in_any_tab.set(@work) }
   shelve(@work.text, :revised)
 }
 
@@ -148,6 +175,7 @@ task open_link {
   restart on router.fragment()
 
   if router.fragment().is_empty() { return }
+  catch_up()
   if json.try_decode<Kept>(router.fragment()) is some(shared) {
     open(shared.draft())
     joining.set_joined(shared.is_joined)

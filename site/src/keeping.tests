@@ -185,7 +185,8 @@ test "work is forgotten only if the student agrees, and then stays forgotten" {
   expect stored.contains("s1^5") and stored.contains("s1^7")
 
   ask_to_forget_in(tab)
-  expect tab.has_text(css("dialog"), "This can't be undone. Another tab that's open keeps")
+  expect tab.has_text(css("dialog"), "This can't be undone.")
+  expect tab.has_text(css("dialog"), "The page's other tabs in this browser are cleared too.")
   tab.click("Cancel")
   expect tab.value("Braid words") == "s1^7" and listed(tab) == ["s1^5"]
   expect all_stored(tab) == stored and tab.is_enabled("Undo")

@@ -129,7 +129,7 @@ pub table Say                                  | text: Literal? {
   broken_link                                  | `That link is incomplete, so nothing was opened.`
   forget                                       | `Forget my work`
   forget_question                              | `Forget all your work in this browser?`
-  forget_detail                                | `The present text and all earlier work will be erased. This can't be undone. Another tab that's open keeps what's in its own editor, and may save that again.`
+  forget_detail                                | `The present text and all earlier work will be erased. This can't be undone. The page's other tabs in this browser are cleared too.`
   forget_accept                                | `Forget it all`
   forget_decline                               | `Cancel`
 

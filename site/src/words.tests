@@ -112,8 +112,9 @@ test "the question before forgetting gives both warnings, and each answer does a
   tab.click("Bài đã làm")
   tab.click("Xóa bài của tôi")
 
-  // "This can't be undone. Another tab that's open still keeps what's in its editor."
-  expect tab.has_text(css("dialog"), "Việc này không thể hoàn tác. Một thẻ khác đang mở vẫn giữ")
+  // "This can't be undone. What's in this page's other tabs in the browser will be erased too."
+  expect tab.has_text(css("dialog"), "Việc này không thể hoàn tác. Nội dung ở các thẻ khác của")
+  expect tab.has_text(css("dialog"), "trang này trong trình duyệt cũng sẽ bị xóa.")
   tab.click(answer)
   expect (tab.value("Các từ bện") == "s1^5") == is_kept
 }
