@@ -351,6 +351,16 @@ test "whatever three tabs do, none has forgotten work, and each keeps what it ha
   }
 }
 
+test "with storage full from the start, forgetting still leaves this tab clean" {
+  set_time_limit(120s)
+  tab = open_blank_tab()
+  tab.set_storage_full(true)
+  tab.visit("/")
+  tab.type("Braid words", answer)
+  forget_in(tab)
+  expect_first_visit(tab)
+}
+
 test "a closed tab that's reopened has its own work, unless that has been forgotten since" {
   set_time_limit(120s)
   is_forgotten = each(false, true)
