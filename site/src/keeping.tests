@@ -361,6 +361,42 @@ test "with storage full from the start, forgetting still leaves this tab clean" 
   expect_first_visit(tab)
 }
 
+test "whenever storage is full, this tab is left clean, and so are the others or it says so" {
+  set_time_limit(300s)
+  (is_full_at_first, is_full_later, is_full_at_the_end) =
+    (each(false, true), each(false, true), each(false, true))
+  tabs = [open_blank_tab(), open_blank_tab()]
+  for tab in tabs {
+    tab.set_storage_full(is_full_at_first)
+    tab.visit("/")
+  }
+
+  for (is_full, text) in [(is_full_at_first, "s1 # my answer"), (is_full_later, answer)] {
+    for tab in tabs { tab.set_storage_full(is_full) }
+    for tab in tabs { tab.paste("Braid words", text) }
+  }
+
+  for tab in tabs { tab.set_storage_full(is_full_at_the_end) }
+  forget_in(tabs[0])
+  is_warned = tabs[0].screen().contains("Other tabs and saved work may not have been cleared")
+  expect is_warned == is_full_at_the_end
+  cleared = tabs[..if is_warned { 1 } else { 2 }]
+  for tab in cleared { expect_first_visit(tab) }
+
+  // Nor is it saved once there's room, by itself or along with later work.
+  for tab in cleared {
+    tab.set_storage_full(false)
+    tab.hide()
+    wait(1m)
+    tab.show()
+    expect not all_stored(tab).contains("my answer")
+    tab.type("Braid words", "s1^5")
+    expect listed(tab) == [] and not all_stored(tab).contains("my answer")
+    tab.reload()
+    expect tab.value("Braid words") == "s1^5"
+  }
+}
+
 test "a closed tab that's reopened has its own work, unless that has been forgotten since" {
   set_time_limit(120s)
   is_forgotten = each(false, true)
