@@ -25,6 +25,9 @@ body { background: var(--desk) }
 .menu-heading { margin: 0; padding: 0.5rem 0.5rem 0.125rem; color: var(--muted-foreground); font-size: 0.75rem }
 .sheet-caption { padding-block: 0.25rem; white-space: normal; overflow-wrap: anywhere }
 
+/* The warning about storage comes with Stet's notice that saving has failed, which would cover it. */
+.toasts:has([data-kind="warning"]) { --toasts-inset: auto 1rem 6rem auto }
+
 main {
   flex: 1;
   min-height: 0;

@@ -140,6 +140,7 @@
   "site/src/words.Say.forget_detail: The present text and all earlier work will be erased. This can't be undone. The page's other tabs in this browser are cleared too.": "Bài hiện tại và mọi bài đã làm sẽ bị xóa. Việc này không thể hoàn tác. Nội dung ở các thẻ khác của trang này trong trình duyệt cũng sẽ bị xóa.",
   "site/src/words.Say.forget_accept: Forget it all": "Xóa hết",
   "site/src/words.Say.forget_decline: Cancel": "Hủy",
+  "site/src/words.Say.not_all_forgotten: This tab is cleared, but the browser's storage is full or blocked. Other tabs and saved work may not have been cleared. Close the other tabs, and clear this site's data in the browser's settings.": "Thẻ này đã được xóa sạch, nhưng bộ nhớ của trình duyệt đã đầy hoặc bị chặn. Các thẻ khác và bài đã lưu có thể chưa được xóa. Hãy đóng các thẻ khác và xóa dữ liệu của trang này trong phần cài đặt của trình duyệt.",
   "site/src/words.Say.help: Help": "Trợ giúp",
   "site/src/words.Say.close: Close": "Đóng",
   "site/src/words.Say.help_writing: Writing a word": "Cách viết một từ",

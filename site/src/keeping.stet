@@ -82,20 +82,26 @@ pub action ask_to_forget() {
 }
 
 pub fn forget() {
-  for area in [page.StorageArea.local, :tab] { erase(area) }
+  are_erased = [erase(:local), erase(:tab)]
 
   // It's later than any before it, even if the clock has been put back or the storage cleared.
   least = max(Clock.now().ms(), @known_mark + 1)
   @latest_mark.change(it => it = max(it + 1, least))
-  start_over()
+  start_over(Shelf {})
+  if are_erased.has(false) or @latest_mark.has_failed {
+    toasts.show(say(:not_all_forgotten), kind: :warning, duration: 0s)
+  }
 }
 
 // Beside its own key, a slot may leave a copy of what it couldn't read, as in "braids.unread".
 // Other keys may belong to other pages on the same host.
-fn erase(area: page.StorageArea) {
+fn erase(area: page.StorageArea) -> Bool {
+  var is_erased = true
   for key in Storage.keys(area) {
-    if key.cut('.').0 == "braids" { _ = Storage.set(area, key, none) }
+    if key.cut('.').0 == "braids" and not Storage.set(area, key, none) { is_erased = false }
   }
+
+  is_erased
 }
 
 // Whether what this page holds has been forgotten. It looks afresh, since a tab that's asleep may
@@ -110,15 +116,16 @@ fn take_in_mark() {
   @known_mark = @latest_mark.value
   @tab_mark.read_again()
   if @tab_mark.value < @known_mark {
-    erase(:tab)
+    _ = erase(:tab)
     @tab_mark.set(@known_mark)
   }
-
-  @in_this_tab.read_again()
 }
 
-fn start_over() {
+// `left` takes the shelf's place, since its slot may have texts that were never stored to be
+// erased.
+fn start_over(left: Shelf) {
   take_in_mark()
+  @on_shelf.set(left)
   @trail = Trail {}
   notebook.start_from(notebook.first_draft())
   joining.reset()
@@ -128,11 +135,17 @@ fn start_over() {
 
 fn catch_up() {
   if not is_behind() { return }
-  start_over()
-  @on_shelf.read_again()
+  start_over(stored<Shelf>(:local, "braids.shelf") else Shelf {})
 
   // A page that Back has woken shares its tab with a later one, where work may have begun since.
-  resume(@in_this_tab.found)
+  resume(own_work())
+}
+
+fn own_work() -> Kept? { stored<Kept>(:tab, "braids") }
+
+// A slot won't do here, since it holds on to a value that it couldn't save.
+fn stored<T: Json + Owned>(area: page.StorageArea, key: Str) -> T? {
+  json.try_decode<T>(try Storage.get(area, key))
 }
 
 fn resume(found: Kept?) {
@@ -142,9 +155,9 @@ fn resume(found: Kept?) {
 }
 
 task restore {
-  is_new_tab = @in_this_tab.found is none
+  is_new_tab = own_work() is none
   take_in_mark()
-  resume(if is_new_tab { @in_any_tab.found } else { @in_this_tab.found })
+  resume(if is_new_tab { @in_any_tab.found } else { own_work() })
   @has_started = true
 }
 

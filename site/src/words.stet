@@ -132,6 +132,7 @@ pub table Say                                  | text: Literal? {
   forget_detail                                | `The present text and all earlier work will be erased. This can't be undone. The page's other tabs in this browser are cleared too.`
   forget_accept                                | `Forget it all`
   forget_decline                               | `Cancel`
+  not_all_forgotten                            | `This tab is cleared, but the browser's storage is full or blocked. Other tabs and saved work may not have been cleared. Close the other tabs, and clear this site's data in the browser's settings.`
 
   // The help sheet.
   help                                         | `Help`

@@ -1,5 +1,5 @@
 // What the page says in Vietnamese, wherever a wrong word or a swapped number would mislead.
-import test_tabs { BrowserTab, css, wait }
+import test_tabs { BrowserTab, css, wait, wait }
 import ./reading { open_with }
 
 with test_tabs
@@ -104,6 +104,21 @@ test "each mistake in a list has its own explanation" {
     "Ở đây còn thiếu một số. Dãy số có dạng 1 -2 hoặc [1, -2].",
     "“s” không đúng chỗ. Một dãy số phải là cả từ, với các số cách nhau bằng dấu cách hoặc dấu phẩy, như 1 -2 hoặc [1, -2].",
   ]
+}
+
+test "a warning stays on the page if forgetting may not have reached everything" {
+  tab = open_in_vietnamese("s1^5")
+  tab.resize(390, 800)
+  tab.set_storage_full(true)
+  for target in ["Bài đã làm", "Xóa bài của tôi", "Xóa hết"] { tab.click(target) }
+  wait(2m)
+
+  // "Other tabs and saved work may not have been cleared."
+  expect tab.screen().contains("Các thẻ khác và bài đã lưu có thể chưa được xóa")
+  warning = tab.bounding_box(css("[data-kind=warning]"))
+
+  // This fails if the notice that saving has failed is in the way.
+  tab.point_at(css("[data-kind=warning]"), 20.0, warning.height - 10.0)
 }
 
 test "the question before forgetting gives both warnings, and each answer does as it says" {
