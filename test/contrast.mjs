@@ -45,11 +45,11 @@ function characters() {
 
 // A character's ground is the color behind it, and its contrast is that of its strongest pixel.
 async function look(tab) {
-  const pixelsIn = await tab.picture(".editor")
+  const pixelsIn = await tab.picture(".editor .viewer-frame")
   return (await tab.run(characters)).map(character => {
     const pixels = pixelsIn(character.box)
     const ground = commonest(pixels)
-    return { ...character, pixels, ground, contrast: Math.max(...pixels.map(it => contrast(it, ground))) }
+    return { ...character, ground, contrast: Math.max(...pixels.map(it => contrast(it, ground))) }
   })
 }
 
@@ -102,7 +102,60 @@ async function selectedCommentAndMistakeCanBeRead(open, screen) {
   await tab.close()
 }
 
+// Every notation, with comments and mistakes. Each line fits a phone, so all of it is in the picture.
+const lines = [
+  "(s1 s2')^3 * s3^-1",
+  "= σ₁σ₂⁻¹ # Bài 1: đúng",
+  "~ \\sigma_1^{-1} e",
+  "[1, -2, 12, 3]",
+  "# Liên kết Hopf",
+  "s1 oops s2 # why?",
+  "s3 s99",
+]
+
+// The same numbers come on every run.
+let seed = 1
+function below(limit) {
+  seed = (seed * 48271) % 2147483647
+  return seed % limit
+}
+
+function expectRightLook(plain, seen, isSelected, where) {
+  expectReadable(seen, where)
+  for (const [nth, character] of seen.entries()) {
+    const which = `${where}: "${character.letter}" at ${character.at}`
+    if (isSelected(character.at)) {
+      assert(areDistinct(character.ground, plain[nth].ground), `${which} doesn't look selected`)
+    } else {
+      assert.deepEqual(character.ground, plain[nth].ground, `${which} looks selected`)
+    }
+
+    const unmarked = seen.filter(it => !it.isMarked && isSelected(it.at) === isSelected(character.at))
+    const standsOut = unmarked.every(it => areDistinct(it.ground, character.ground))
+    assert(standsOut || !character.isMarked, `${which} has lost its mark`)
+  }
+}
+
+async function whateverIsSelectedCanBeRead(open, screen) {
+  // On a coarser screen a "⁻" is thinner than a pixel, so no pixel has its color.
+  const tab = await open({ ...screen, scale: 2 })
+  for (const first of lines.keys()) {
+    const text = [0, 1, 2].map(it => lines[(first + it) % lines.length]).join("\n")
+    const plain = await write(tab, text)
+    expectRightLook(plain, plain, _ => false, JSON.stringify({ ...screen, text }))
+    const drawn = () => [below(text.length), below(text.length)].sort((a, b) => a - b)
+    for (const range of [[0, text.length], drawn(), drawn()]) {
+      await tab.run(range => document.querySelector("#editor").setSelectionRange(...range), range)
+      const isSelected = at => range[0] <= at && at < range[1]
+      expectRightLook(plain, await look(tab), isSelected, JSON.stringify({ ...screen, text, range }))
+    }
+  }
+
+  await tab.close()
+}
+
 await withSite(async open => {
+  for (const screen of screens) await whateverIsSelectedCanBeRead(open, screen)
   await selectedWordCanBeRead(open)
   for (const screen of screens) await selectedCommentAndMistakeCanBeRead(open, screen)
 })

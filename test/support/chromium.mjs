@@ -42,7 +42,7 @@ function connect(browser) {
 }
 
 // Each tab is in a fresh browser.
-async function openTab(toBrowser, address, { width, height, scheme }) {
+async function openTab(toBrowser, address, { width, height, scheme, scale = 1 }) {
   const { browserContextId } = await toBrowser("Target.createBrowserContext")
   const { targetId } = await toBrowser("Target.createTarget", { url: "about:blank", browserContextId })
   const { sessionId } = await toBrowser("Target.attachToTarget", { targetId, flatten: true })
@@ -70,13 +70,13 @@ async function openTab(toBrowser, address, { width, height, scheme }) {
   // [red, green, blue] of each pixel in it.
   async function picture(selector) {
     await run(async () => { for (const _ of [1, 2]) await new Promise(requestAnimationFrame) })
-    const { data } = await send("Page.captureScreenshot")
+    const { data } = await send("Page.captureScreenshot", { optimizeForSpeed: true })
     const { x, y, columns, bytes } = await run(decode, data, selector)
     const pixels = Buffer.from(bytes, "base64")
     return ({ left, top, right, bottom }) => {
       const colors = []
-      for (let row = Math.ceil(top); row < Math.floor(bottom); row++) {
-        for (let column = Math.ceil(left); column < Math.floor(right); column++) {
+      for (let row = Math.ceil(top * scale); row < Math.floor(bottom * scale); row++) {
+        for (let column = Math.ceil(left * scale); column < Math.floor(right * scale); column++) {
           const at = 4 * ((row - y) * columns + column - x)
           colors.push([...pixels.subarray(at, at + 3)])
         }
@@ -86,7 +86,7 @@ async function openTab(toBrowser, address, { width, height, scheme }) {
     }
   }
 
-  await send("Emulation.setDeviceMetricsOverride", { width, height, deviceScaleFactor: 1, mobile: false })
+  await send("Emulation.setDeviceMetricsOverride", { width, height, deviceScaleFactor: scale, mobile: false })
   await send("Emulation.setEmulatedMedia", { features: [{ name: "prefers-color-scheme", value: scheme }] })
   await send("Emulation.setFocusEmulationEnabled", { enabled: true })
   await send("Page.navigate", { url: address })
@@ -104,11 +104,11 @@ async function openTab(toBrowser, address, { width, height, scheme }) {
 async function decode(png, selector) {
   const image = await createImageBitmap(new Blob([Uint8Array.from(atob(png), it => it.charCodeAt(0))]))
   const box = document.querySelector(selector).getBoundingClientRect()
-  const [x, y, columns, rows] = [box.x, box.y, box.width, box.height].map(Math.round)
+  const [x, y, columns, rows] = [box.x, box.y, box.width, box.height].map(it => Math.round(it * devicePixelRatio))
   const canvas = new OffscreenCanvas(columns, rows).getContext("2d")
   canvas.drawImage(image, -x, -y)
-  const bytes = Array.from(canvas.getImageData(0, 0, columns, rows).data, it => String.fromCharCode(it))
-  return { x, y, columns, bytes: btoa(bytes.join("")) }
+  const bytes = new Uint8Array(canvas.getImageData(0, 0, columns, rows).data.buffer).toBase64()
+  return { x, y, columns, bytes }
 }
 
 // Calls `use` with a function that opens a tab on the site, and then stops all that it started.
