@@ -59,6 +59,10 @@ main {
 /* The editor */
 
 .editor { grid-area: editor; --code-min-height: 9.5rem; --code-max-height: 9.5rem }
+
+/* The look makes selected text white, but the field selects with a pale wash that lets marks show through. */
+.editor textarea::selection { color: var(--foreground) }
+
 .near-verdict { min-height: 1.75rem }
 .near-verdict .step { padding: 0 }
 .near-verdict p { min-width: 0 }
