@@ -1,6 +1,9 @@
 // Earlier work tells an example from a student's own text, in either language.
+import json
+import random
 import test_tabs { BrowserTab, css, open_tab, role }
 import ./reading { choose, key_in, listed, open_with }
+import ./shelf { Shelf }
 
 with test_tabs
 
@@ -93,4 +96,82 @@ test "a tab that has only changed language doesn't hide the latest work from a n
   open_with("s2^7").close()
   untouched.click("Tiếng Việt")
   expect open_tab("/").value(css("textarea")) == "s2^7"
+}
+
+fn click_either(tab: BrowserTab, english: Str, vietnamese: Str) {
+  tab.click(if tab.is_visible("Tiếng Việt") { english } else { vietnamese })
+}
+
+// Returns the example's text, in the tab's language.
+fn choose_nth(tab: BrowserTab, nth: Int) -> Text {
+  click_either(tab, "Examples", "Ví dụ")
+  tab.click(role(:menuitem, tab.texts(css("[role=group] > [role=menuitem]"))[nth]))
+  tab.value(css("textarea"))
+}
+
+// The menu leaves out the text that's in the editor, and this doesn't.
+fn shelved(tab: BrowserTab) -> List<Text> {
+  json.decode<Shelf>(tab.stored(:local, "braids.shelf") else "\{}").sheets.map(it => it.text)
+}
+
+test "no example is kept when it comes by a link, whichever languages the two pages are in" {
+  set_time_limit(300s)
+  (sender, friend) = (open_tab("/"), open_tab("/", browser: "phone"))
+  for tab in [sender, friend] {
+    if each(false, true) { tab.click("Tiếng Việt") }
+  }
+
+  for nth in 0..Example.all.size {
+    text = choose_nth(sender, nth)
+    click_either(sender, "Copy link", "Chép link")
+    friend.visit("{friend.address()}#{sender.copied()?.cut('#').1 else ""}")
+    expect friend.value(css("textarea")) == text
+    expect shelved(sender) == [] and shelved(friend) == []
+  }
+}
+
+type Deed = choose | change_language | reload | new_tab | undo | erase | change | write | forget
+
+test "whatever two tabs do in either language, just the texts that the student wrote are kept" {
+  set_time_limit(300s)
+  var rng = random.new(each(0..3))
+  var tabs = List.filled_by(2, _ => open_tab("/")), written = List<Text>()
+  editor = css("textarea")
+  deeds = Deed.all[..] + [Deed.choose, :choose, :change_language, :change_language, :change]
+  for count in 0..30 {
+    (at, deed) = (rng.below(2), deeds[rng.below(deeds.size)])
+    (tab, before) = (copy tabs[at], tabs[at].value(editor))
+
+    // Going on with one's own text would replace it, which clearing.tests covers.
+    if deed is :undo | :change and written.has(before) { continue }
+    match deed {
+      :choose => _ = choose_nth(tab, rng.below(Example.all.size))
+      :change_language => tab.click(css(".top > a"))
+      :reload => tab.reload()
+      :new_tab => {
+        tab.close()
+        tabs[at] = open_tab("/")
+      }
+      :undo => tab.press_in(editor, "ctrl+z")
+      :erase => tab.type(editor, "")
+      :change => {
+        tab.press_in(editor, if rng.below(2) == 0 { "ctrl+home" } else { "ctrl+end" })
+        tab.paste(editor, " #{count}")
+      }
+      :write => {
+        tab.press_in(editor, "ctrl+a")
+        tab.paste(editor, "# {count}\n{Example.all[rng.below(Example.all.size)].words}")
+      }
+      :forget => {
+        click_either(tab, "Earlier work", "Bài đã làm")
+        click_either(tab, "Forget my work", "Xóa bài của tôi")
+        tab.click(css("dialog .danger"))
+        written.clear()
+      }
+    }
+
+    if deed is :change | :write { written.push(tab.value(editor)) }
+    if deed is :change_language | :reload { expect tab.value(editor) == before }
+    expect shelved(tabs[at]).sorted() == written.sorted()
+  }
 }

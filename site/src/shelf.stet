@@ -70,6 +70,9 @@ pub fn Shelf.follow(
     @sheets.has(trail.latest) or sheet.text == trail.latest.text
   }
 
+  // No example is ever added.
+  claim every other in @sheets { if examples.has(other.text) { old @sheets.has(other) } }
+
   // No text is lost but the tab's own last version, while there's room for both of those.
   claim every other in old @sheets {
     if other.text != trail.own_text and old @sheets.size < max_sheets - 1 {
