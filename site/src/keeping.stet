@@ -1,6 +1,7 @@
 // Keeps the work in the browser, and passes it to others in a link.
 import browser
 import json { Json }
+import messages
 import page
 import router
 import storage
@@ -54,6 +55,9 @@ fn Kept.draft(self) -> Draft {
 }
 
 pub fn shelve(text: Str, change: Change) {
+  // Work outlasts a change of language, so what counts as work can't depend on the page's.
+  claim never uses messages.Intl
+
   if is_behind() { return }
   (sheet, so_far) = (Sheet { text, strands: @work.strands }, copy @trail)
   examples = Example.all.map(it => it.text())
