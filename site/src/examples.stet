@@ -1,5 +1,5 @@
 // Well-known braids and derivations to start from.
-import ./words { Say, say }
+import ./words { Say, in_every_language, say }
 
 pub type Kind = link | derivation | puzzle
 
@@ -20,7 +20,14 @@ pub table Example | kind: Kind  | title: Say     | words: Str {
   drop_a_strand   | :puzzle     | :drop_a_strand | "s1 s2^2\n~ s1^2"
 }
 
-pub fn Example.text(self) -> Text { "# {say(@title)}\n{@words}" }
+pub fn Example.text(self) -> Text { @text_under(say(@title)) }
+
+fn Example.text_under(self, title: Str) -> Text { "# {title}\n{@words}" }
+
+// One for each language, since the editor keeps its text when the page's language changes.
+pub fn Example.texts(self) -> List<Text> { in_every_language(@title).map(it => @text_under(it)) }
+
+pub const every_text: List<Text> = Example.all.flat_map(it => it.texts())
 
 // A derivation opens at its last line, ready to go on, and anything else at its first.
 pub fn Example.opening_line(self) -> Int {

@@ -8,7 +8,7 @@ import storage
 import widgets/dialog
 import widgets/toasts
 import ./braid { StrandCount }
-import ./examples { Example }
+import ./examples
 import ./joining
 import ./journal { Draft }
 import ./notebook
@@ -60,8 +60,7 @@ pub fn shelve(text: Str, change: Change) {
 
   if is_behind() { return }
   (sheet, so_far) = (Sheet { text, strands: @work.strands }, copy @trail)
-  examples = Example.all.map(it => it.text())
-  @trail = @on_shelf.change(it => it.follow(so_far, sheet, change, examples))
+  @trail = @on_shelf.change(it => it.follow(so_far, sheet, change, examples.every_text))
 }
 
 // Turns to other work, and leaves the present work on the shelf.
@@ -182,7 +181,7 @@ task save {
   @in_this_tab.set(@work)
 
   // A tab that has only just started over mustn't hide the latest work from a new one.
-  is_untouched = notebook.draft == notebook.first_draft() and not joining.is_joined
+  is_untouched = notebook.first_drafts.has(notebook.draft) and not joining.is_joined
   if not is_untouched or notebook.can_undo or notebook.can_redo { @in_any_tab.set(@work) }
   shelve(@work.text, :revised)
 }

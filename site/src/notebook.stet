@@ -13,9 +13,12 @@ import ./weave { Weave }
 
 const first_example = Example.full_twist
 
-pub fn first_draft() -> Draft {
-  Draft { text: first_example.text(), caret_line: first_example.opening_line() }
-}
+fn opening_draft(text: Str) -> Draft { Draft { text, caret_line: first_example.opening_line() } }
+
+pub fn first_draft() -> Draft { opening_draft(first_example.text()) }
+
+// The same in every language.
+pub const first_drafts: List<Draft> = first_example.texts().map(it => opening_draft(it))
 
 pub var draft = first_draft()
 var history = Journal(@draft)

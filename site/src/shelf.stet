@@ -71,7 +71,9 @@ pub fn Shelf.follow(
   }
 
   // No example is ever added.
-  claim every other in @sheets { if examples.has(other.text) { old @sheets.has(other) } }
+  claim every other in @sheets {
+    if examples.has(other.text) { old @sheets.has(other) }
+  }
 
   // No text is lost but the tab's own last version, while there's room for both of those.
   claim every other in old @sheets {

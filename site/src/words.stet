@@ -161,6 +161,16 @@ pub table Say                                  | text: Literal? {
 
 pub Say is translated
 
+const catalogs: [(Str, Str)] = embed "../catalogs/"
+
+// For a message with no placeholders. Call it for a constant, so that the page needn't carry the
+// catalogs.
+pub fn in_every_language(message: Say) -> List<Text> {
+  english = with Intl = messages.English {} { say(message) }
+  key = "site/src/words.Say.{message.name}: {english}"
+  [english] + catalogs.filter_map(((_, source)) => messages.read_catalog(source).get(key))
+}
+
 pub fn name_of(kind: Kind) -> Text {
   say(match kind {
     :cancel => :cancel
