@@ -53,6 +53,26 @@ test "a correction replaces the version before it" {
   expect listed(tab) == ["s1 s2 s1"]
 }
 
+test "a reload ends a run of deleting, and a click elsewhere doesn't" {
+  set_time_limit(120s)
+  is_reloaded = each(true, false)
+  tab = write_afresh("s1 s2 s3")
+  for _ in 0..3 { tab.press("backspace") }
+  if is_reloaded { tab.reload() } else { tab.click(css("h1")) }
+  clear(tab, :backspace, "")
+  expect listed(tab) == [if is_reloaded { "s1 s2" } else { "s1 s2 s3" }]
+}
+
+test "an Undo that turns a text back into an example leaves that text in Earlier work" {
+  tab = open_tab("/")
+  choose(tab, "Hopf link")
+  tab.press_in("Braid words", "ctrl+end")
+  key_in(tab, " s2")
+  tab.press("ctrl+z")
+  expect tab.value("Braid words") == "# Hopf link\ns1^2"
+  expect listed(tab) == ["# Hopf link / s1^2 s2"]
+}
+
 test "no piece of an example is kept, and deleting through an example leaves none either" {
   addition = each("", " s2")
   tab = write_afresh("")

@@ -48,6 +48,26 @@ test "a link that was cut short changes nothing, and says so" {
   expect tab.value("Braid words") == "s1 s2"
 }
 
+fn link_with(fragment: Str) -> Text { "/#{fragment.percent_encode()}" }
+
+test "a link gives the line on show, the strands and the closure" {
+  set_time_limit(120s)
+  tab = open_tab(link_with(`{"text":"s1^2\n~ s1^2 s3","strands":3,"line":2,"is_joined":true}`))
+  expect tab.texts(css(".stage h2")) == ["Line 2"] and tab.is_visible("4 strands")
+  expect tab.texts(css(".step")) == ["Stabilize"]
+  expect tab.texts(css(".loops li")) == ["A strand 1", "B strand 2", "C strands 3, 4"]
+  expect tab.texts(css(".linkings td:last-child")) == ["+1", "0", "0"]
+}
+
+test "a link with too many strands is refused, and one past the last line shows the last" {
+  tab = open_with("s5")
+  tab.visit(link_with(`{"text":"s1","strands":13}`))
+  expect tab.is_visible("That link is incomplete, so nothing was opened.")
+  expect tab.value("Braid words") == "s5"
+  tab.visit(link_with(`{"text":"s1\ns2","line":99}`))
+  expect tab.value("Braid words") == "s1\ns2" and tab.texts(css(".stage h2")) == ["Line 2"]
+}
+
 // Whether the page shows `text`, or has it in a menu from which it can be opened.
 fn can_get_back(tab: BrowserTab, text: Str) -> Bool {
   if tab.value("Braid words") == text { return true }
@@ -130,6 +150,24 @@ test "work that was saved before there was a shelf outlasts a link" {
   expect linked.value("Braid words") == "s3" and can_get_back(linked, "s1 s5 s1")
 }
 
+test "work, earlier work and a mark of forgetting are read as they have always been stored" {
+  set_time_limit(120s)
+  tab = open_blank_tab()
+  for (key, stored) in [
+    ("braids", `{"text":"s1^3","strands":3,"line":1,"is_joined":true}`),
+    ("braids.shelf", `{"sheets":[{"text":"s1^3","strands":3},{"text":"s2 s1","strands":5}]}`),
+    ("braids-forgotten", "1700000000000"),
+  ] {
+    tab.store(:local, key, stored)
+  }
+
+  tab.visit("/")
+  expect tab.value("Braid words") == "s1^3" and tab.is_visible("3 strands")
+  expect tab.texts(css(".facts h2, .linkings td:last-child")) == ["2 loops: a link", "0"]
+  expect listed(tab) == ["s2 s1"]
+  expect can_get_back(tab, "s2 s1") and tab.is_visible("5 strands")
+}
+
 fn open_link_to(text: Str) -> BrowserTab {
   open_tab("/#{json.encode(Kept { text }).percent_encode()}")
 }
@@ -208,6 +246,17 @@ test "work can be forgotten before there's any earlier work" {
   expect listed(tab) == []
   forget_in(tab)
   expect_first_visit(open_tab("/"))
+}
+
+test "a link to forgotten work still opens, and Undo then gives the first example" {
+  set_time_limit(120s)
+  tab = open_with("s1^5")
+  link = link_from(tab)
+  forget_in(tab)
+  tab.visit(link)
+  expect tab.value("Braid words") == "s1^5"
+  tab.click("Undo")
+  expect tab.value("Braid words") == "# A full twist is two half twists\n{full_twist}"
 }
 
 test "once work is forgotten the page is as on a first visit, and no key brings it back" {

@@ -103,6 +103,17 @@ test "Ctrl+Y brings back all that Ctrl+Z took" {
   for text in ["", "s1 s2 s1"] { expect text_after_key(tab, "ctrl+y") == text }
 }
 
+test "after Ctrl+Z or Ctrl+Y, typing goes on at the end of the line on show" {
+  (is_redone, text) = each((false, "s1^2\ns2"), (true, "s1 s3^2\ns2"))
+  tab = start_with("s1\ns2")
+  tab.press("up")
+  key_in(tab, " s3")
+  tab.press("ctrl+z")
+  if is_redone { tab.press("ctrl+y") }
+  key_in(tab, "^2")
+  expect tab.value("Braid words") == text and tab.is_disabled("Redo")
+}
+
 type Stroke =
   | letter
   | enter

@@ -52,6 +52,17 @@ test "the arrow keys select, and Escape clears" {
   expect lit(tab) == []
 }
 
+test "Home and End go to the ends of the strip, and with Shift they select from the click" {
+  tab = open_with("s1 s2 s3 s4")
+  tab.click("σ₂ at 2")
+  tab.press("shift+end")
+  expect lit(tab) == [2, 3, 4]
+  tab.press("shift+home")
+  expect lit(tab) == [1, 2]
+  tab.press("end")
+  expect lit(tab) == [4]
+}
+
 test "clicking a crossing selects its symbol" {
   tab = open_with("s1 s2 s1")
   tab.click(css(".target:last-of-type"))
