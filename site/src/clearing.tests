@@ -2,8 +2,9 @@
 import json
 import random
 import test_tabs { BrowserTab, css, open_tab }
+import ./drafts { Sheet }
 import ./reading { choose, erase, key_in, listed }
-import ./shelf { Sheet, Shelf }
+import ./shelf { Shelf }
 
 with test_tabs
 

@@ -1,4 +1,5 @@
 // Well-known braids and derivations to start from.
+import ./drafts { Draft }
 import ./words { Say, in_every_language, say }
 
 pub type Kind = link | derivation | puzzle
@@ -20,16 +21,19 @@ pub table Example | kind: Kind  | title: Say     | words: Str {
   drop_a_strand   | :puzzle     | :drop_a_strand | "s1 s2^2\n~ s1^2"
 }
 
-pub fn Example.text(self) -> Text { @text_under(say(@title)) }
+// In the page's language.
+pub fn Example.draft(self) -> Draft { @draft_under(say(@title)) }
 
-fn Example.text_under(self, title: Str) -> Text { "# {title}\n{@words}" }
+// The editor keeps its text when the page's language changes, so it may have any of these.
+pub fn Example.draft_in_each_language(self) -> List<Draft> {
+  in_every_language(@title).map(it => @draft_under(it))
+}
 
-// One for each language, since the editor keeps its text when the page's language changes.
-pub fn Example.texts(self) -> List<Text> { in_every_language(@title).map(it => @text_under(it)) }
-
-pub const every_text: List<Text> = Example.all.flat_map(it => it.texts())
+pub const every_text: List<Text> =
+  Example.all.flat_map(it => it.draft_in_each_language()).map(it => it.text)
 
 // A derivation opens at its last line, ready to go on, and anything else at its first.
-pub fn Example.opening_line(self) -> Int {
-  if @kind == :derivation { @words.lines().size + 1 } else { 2 }
+fn Example.draft_under(self, title: Str) -> Draft {
+  caret_line = if @kind == :derivation { @words.lines().size + 1 } else { 2 }
+  Draft { text: "# {title}\n{@words}", caret_line }
 }

@@ -1,13 +1,10 @@
 // The steps that Undo and Redo go through, and where one step of typing ends and the next begins.
 import extra/undo { History }
-import ./braid { StrandCount }
+import ./drafts { Draft }
 
 part proofs/journal
 
 const max_steps = 1000
-
-// The lines before the first tilde have `least_strands`, or more if their words need them.
-pub data Draft { text: Text, least_strands: StrandCount = 1, caret_line: Int = 1 }
 
 // One change in the editor. `selected` has the first and last lines of the selection just before
 // it, and `caret_line` is where it left the caret. It's typed unless it was pasted, dropped or the

@@ -7,17 +7,13 @@ import router
 import storage
 import widgets/dialog
 import widgets/toasts
-import ./braid { StrandCount }
+import ./drafts { Draft, Kept, Sheet }
 import ./examples
 import ./joining
-import ./journal { Draft }
 import ./notebook
 import ./selection
-import ./shelf { Change, Sheet, Shelf, Trail }
+import ./shelf { Change, Shelf, Trail }
 import ./words { say }
-
-data Kept { text: Text, strands: StrandCount = 1, line: Int = 1, is_joined: Bool = false }
-Kept is Json
 
 // A tab that's reloaded gets its own work back, and a new tab gets the latest from any.
 live in_this_tab = storage.slot("braids", Kept { text: "" }, area: :tab)
@@ -36,30 +32,19 @@ var trail = Trail {}
 
 pub live earlier_work = @on_shelf.value.sheets.filter(it => it.text != notebook.draft.text)
 
-live work = Kept {
-  text: notebook.draft.text,
-  strands: notebook.draft.least_strands,
-  line: notebook.draft.caret_line,
-  is_joined: joining.is_joined,
-}
+live work = Kept(notebook.draft, joining.is_joined)
 
 var has_started = false
 
 // This goes up when the page starts over without a reload, so that its views can do the same.
 pub var fresh_starts = 0
 
-fn Kept.draft(self) -> Draft {
-  // The editor would show either as "\n", and its positions have to match the text.
-  text = @text.replace("\r\n", "\n").replace("\r", "\n")
-  Draft { text, least_strands: @strands, caret_line: @line }
-}
-
 pub fn shelve(text: Str, change: Change) {
   // Work outlasts a change of language, so what counts as work can't depend on the page's.
   claim never uses messages.Intl
 
   if is_behind() { return }
-  (sheet, so_far) = (Sheet { text, strands: @work.strands }, copy @trail)
+  (sheet, so_far) = (Sheet(Draft { ..notebook.draft, text }), copy @trail)
   @trail = @on_shelf.change(it => it.follow(so_far, sheet, change, examples.every_text))
 }
 
@@ -130,7 +115,7 @@ fn start_over(left: Shelf) {
   take_in_mark()
   @on_shelf.set(left)
   @trail = Trail {}
-  notebook.start_from(notebook.first_draft())
+  notebook.start_over()
   joining.reset()
   selection.clear()
   @fresh_starts += 1
@@ -181,8 +166,7 @@ task save {
   @in_this_tab.set(@work)
 
   // A tab that has only just started over mustn't hide the latest work from a new one.
-  is_untouched = notebook.first_drafts.has(notebook.draft) and not joining.is_joined
-  if not is_untouched or notebook.can_undo or notebook.can_redo { @in_any_tab.set(@work) }
+  if joining.is_joined or not notebook.is_untouched { @in_any_tab.set(@work) }
   shelve(@work.text, :revised)
 }
 

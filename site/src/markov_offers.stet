@@ -1,7 +1,7 @@
 // Which Markov moves to offer for a line, and how to write the one that's chosen.
 import ./braid { Index, StrandCount, Symbol, fits, max_crossings }
 import ./derivation { Derivation, NewLine, end_of_run }
-import ./journal { Draft }
+import ./drafts { Draft }
 import ./markov { MarkovMove, find_markov_move, is_markov_move }
 
 // The symbols that stand before and after the part of a word that a move leaves alone.

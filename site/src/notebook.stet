@@ -3,8 +3,9 @@ import browser
 import extra/code_view
 import ./braid { StrandCount, Symbol, max_strands, strands_needed }
 import ./derivation { Derivation, Line, NewLine, end_of_run, strands_afresh }
+import ./drafts { Draft }
 import ./examples { Example }
-import ./journal { Draft, Edit, Journal }
+import ./journal { Edit, Journal }
 import ./markov_offers { with_markov_line }
 import ./notation { Span }
 import ./shelf { Change }
@@ -12,15 +13,9 @@ import ./words { say }
 import ./weave { Weave }
 
 const first_example = Example.full_twist
+const untouched_drafts: List<Draft> = first_example.draft_in_each_language()
 
-fn opening_draft(text: Str) -> Draft { Draft { text, caret_line: first_example.opening_line() } }
-
-pub fn first_draft() -> Draft { opening_draft(first_example.text()) }
-
-// The same in every language.
-pub const first_drafts: List<Draft> = first_example.texts().map(it => opening_draft(it))
-
-pub var draft = first_draft()
+pub var draft = first_example.draft()
 var history = Journal(@draft)
 
 pub live derivation = Derivation(@draft.text, least_strands: @draft.least_strands)
@@ -52,6 +47,11 @@ live marks = @derivation.lines.filter_map(line => {
 
 pub live can_undo = @history.can_undo(@draft)
 pub live can_redo = @history.can_redo(@draft)
+
+// It's as on a first visit, though that may have been in the other language.
+pub live is_untouched = untouched_drafts.has(@draft) and not @can_undo and not @can_redo
+
+pub fn start_over() { start_from(first_example.draft()) }
 
 // There's then nothing to undo or redo.
 pub fn start_from(first: Draft) {

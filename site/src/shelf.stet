@@ -1,14 +1,11 @@
 // The texts that have been worked on in this browser, so that one never erases another.
 import json { Json }
-import ./braid { StrandCount }
+import ./drafts { Sheet }
 
 part proofs/shelf
 
 // A browser's storage is small, and so is a menu.
 pub const max_sheets = 50
-
-pub data Sheet { text: Text, strands: StrandCount = 1 }
-Sheet is Json
 
 // The latest is first.
 pub data Shelf { sheets: List<Sheet> = [] }
@@ -124,14 +121,4 @@ pub fn Shelf.follow(
     own_text: own,
     before_deleting: if is_emptied { none } else { before_deleting },
   }
-}
-
-// Its first and last lines, since several sheets may start in the same way.
-pub fn Sheet.caption(self) -> Text {
-  lines = @text.lines().filter(line => not line.is_blank()).map(line => shortened(line.trim()))
-  if lines.size <= 1 { lines.join("") } else { "{lines[0]} / {lines[lines.size - 1]}" }
-}
-
-fn shortened(line: Str) -> Text {
-  if line.char_count() <= 32 { line } else { "{line.first_chars(31)}…" }
 }

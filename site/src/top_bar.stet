@@ -5,7 +5,6 @@ import widgets/menus
 import ./examples { Example }
 import ./help { Help }
 import ./joining
-import ./journal { Draft }
 import ./keeping
 import ./words { say }
 
@@ -50,9 +49,7 @@ view EarlierWork() {
   <menus.Menu class="ghost">
     view label() { <Icon name={icons.history}/>{say(:earlier_work)} }
     for nth, sheet in keeping.earlier_work key nth {
-      <menus.MenuItem
-        on.click={keeping.open(Draft { text: sheet.text, least_strands: sheet.strands })}
-      >
+      <menus.MenuItem on.click={keeping.open(sheet.draft())}>
         <span class="sheet-caption">{sheet.caption()}</span>
       </menus.MenuItem>
     }
@@ -73,6 +70,6 @@ view ExampleGroup(title: Str, examples: [Example]) {
 }
 
 fn open(example: Example) {
-  keeping.open(Draft { text: example.text(), caret_line: example.opening_line() })
+  keeping.open(example.draft())
   joining.set_joined(example.kind == :link)
 }
