@@ -1,32 +1,27 @@
 // Keeps the work in the browser, and passes it to others in a link.
 import browser
-import json { Json }
+import json
 import messages
-import page
 import router
 import storage
 import widgets/dialog
 import widgets/toasts
 import ./drafts { Draft, Kept, Sheet }
 import ./examples
+import ./forget_mark
 import ./joining
 import ./notebook
 import ./selection
 import ./shelf { Change, Shelf, Trail }
+import ./stored { shelf_key, work_key }
 import ./words { say }
 
 // A tab that's reloaded gets its own work back, and a new tab gets the latest from any.
-live in_this_tab = storage.slot("braids", Kept { text: "" }, area: :tab)
-live in_any_tab = storage.slot("braids", Kept { text: "" })
+live in_this_tab = storage.slot(work_key, Kept { text: "" }, area: :tab)
+live in_any_tab = storage.slot(work_key, Kept { text: "" })
 
 // Those two hold one text each. This has the rest, from every tab.
-live on_shelf = storage.slot("braids.shelf", Shelf {})
-
-// No tab can erase another's work. So forgetting leaves a mark for them all, which is a number that
-// only rises. A tab's storage, and a page's memory, each have the mark that their work came after.
-live latest_mark = storage.slot("braids-forgotten", 0)
-live tab_mark = storage.slot("braids-forgotten", 0, area: :tab)
-var known_mark = 0
+live on_shelf = storage.slot(shelf_key, Shelf {})
 
 var trail = Trail {}
 
@@ -43,7 +38,7 @@ pub fn shelve(text: Str, change: Change) {
   // Work outlasts a change of language, so what counts as work can't depend on the page's.
   claim never uses messages.Intl
 
-  if is_behind() { return }
+  if forget_mark.is_page_behind() { return }
   (sheet, so_far) = (Sheet(Draft { ..notebook.draft, text }), copy @trail)
   @trail = @on_shelf.change(it => it.follow(so_far, sheet, change, examples.every_text))
 }
@@ -70,49 +65,17 @@ pub action ask_to_forget() {
 }
 
 pub fn forget() {
-  are_erased = [erase(:local), erase(:tab)]
-
-  // It's later than any before it, even if the clock has been put back or the storage cleared.
-  least = max(Clock.now().ms(), @known_mark + 1)
-  @latest_mark.change(it => it = max(it + 1, least))
+  are_done = [stored.erase_work(:local), stored.erase_work(:tab), forget_mark.raise()]
   start_over(Shelf {})
-  if are_erased.has(false) or @latest_mark.has_failed {
+  if are_done.has(false) {
     toasts.show(say(:not_all_forgotten), kind: :warning, duration: 0s)
-  }
-}
-
-// Beside its own key, a slot may leave a copy of what it couldn't read, as in "braids.unread".
-// Other keys may belong to other pages on the same host.
-fn erase(area: page.StorageArea) -> Bool {
-  var is_erased = true
-  for key in Storage.keys(area) {
-    if key.cut('.').0 == "braids" and not Storage.set(area, key, none) { is_erased = false }
-  }
-
-  is_erased
-}
-
-// Whether what this page holds has been forgotten. It looks afresh, since a tab that's asleep may
-// not be told.
-fn is_behind() -> Bool {
-  @latest_mark.read_again()
-  @latest_mark.value > @known_mark
-}
-
-// Erases what this tab has stored, if that's from before the latest forgetting.
-fn take_in_mark() {
-  @known_mark = @latest_mark.value
-  @tab_mark.read_again()
-  if @tab_mark.value < @known_mark {
-    _ = erase(:tab)
-    @tab_mark.set(@known_mark)
   }
 }
 
 // `left` takes the shelf's place, since its slot may have texts that were never stored to be
 // erased.
 fn start_over(left: Shelf) {
-  take_in_mark()
+  forget_mark.take_in()
   @on_shelf.set(left)
   @trail = Trail {}
   notebook.start_over()
@@ -122,19 +85,14 @@ fn start_over(left: Shelf) {
 }
 
 fn catch_up() {
-  if not is_behind() { return }
-  start_over(stored<Shelf>(:local, "braids.shelf") else Shelf {})
+  if not forget_mark.is_page_behind() { return }
+  start_over(stored.value<Shelf>(:local, shelf_key) else Shelf {})
 
   // A page that Back has woken shares its tab with a later one, where work may have begun since.
   resume(own_work())
 }
 
-fn own_work() -> Kept? { stored<Kept>(:tab, "braids") }
-
-// A slot won't do here, since it holds on to a value that it couldn't save.
-fn stored<T: Json + Owned>(area: page.StorageArea, key: Str) -> T? {
-  json.try_decode<T>(try Storage.get(area, key))
-}
+fn own_work() -> Kept? { stored.value<Kept>(:tab, work_key) }
 
 fn resume(found: Kept?) {
   kept = found else return
@@ -144,7 +102,7 @@ fn resume(found: Kept?) {
 
 task restore {
   is_new_tab = own_work() is none
-  take_in_mark()
+  forget_mark.take_in()
   resume(if is_new_tab { @in_any_tab.found } else { own_work() })
   @has_started = true
 }
@@ -162,7 +120,7 @@ task save {
   run while @has_started
   restart on @work, @fresh_starts
 
-  if is_behind() { return catch_up() }
+  if forget_mark.is_page_behind() { return catch_up() }
   @in_this_tab.set(@work)
 
   // A tab that has only just started over mustn't hide the latest work from a new one.
