@@ -1,6 +1,6 @@
 // The panel in which the derivation is typed.
 import icons { Icon }
-import ./keeping
+import ./earlier_work
 import ./notebook
 import ./selection
 import ./steps { NearVerdict }
@@ -29,7 +29,7 @@ pub view Editor() {
     </header>
     <notebook.Field
       on.select={selection.select_text(value)}
-      on.remove={keeping.shelve(value.0, value.1)}
+      on.remove={earlier_work.shelve(value.0, value.1)}
     />
     <NearVerdict/>
     <p id="editor-hint" class="hint">{say(:editor_hint)}</p>

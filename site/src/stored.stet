@@ -1,6 +1,8 @@
 // What the page keeps in the browser's storage, and under which keys.
 import json { Json }
 import page
+import ./drafts { Kept }
+import ./shelf { Shelf }
 
 // The browser has the latest work under this key, and each tab has its own.
 pub const work_key = "braids"
@@ -24,7 +26,11 @@ pub fn erase_work(area: page.StorageArea) -> Bool {
   is_erased
 }
 
+pub fn tab_work() -> Kept? { found<Kept>(:tab, work_key) }
+
+pub fn shared_shelf() -> Shelf? { found<Shelf>(:local, shelf_key) }
+
 // What's really stored. A slot won't do, since it holds on to a value that it couldn't save.
-pub fn value<T: Json + Owned>(area: page.StorageArea, key: Str) -> T? {
+fn found<T: Json + Owned>(area: page.StorageArea, key: Str) -> T? {
   json.try_decode<T>(try Storage.get(area, key))
 }

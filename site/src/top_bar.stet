@@ -2,10 +2,12 @@
 import icons { Icon }
 import locale
 import widgets/menus
+import ./earlier_work
 import ./examples { Example }
+import ./forgetting
 import ./help { Help }
 import ./joining
-import ./keeping
+import ./links
 import ./words { say }
 
 pub view TopBar() {
@@ -25,7 +27,7 @@ pub view TopBar() {
         examples={Example.all.filter(it => it.kind != :link)}
       />
     </menus.Menu>
-    <button class="ghost" on.click={keeping.copy_link()}>
+    <button class="ghost" on.click={links.copy_link()}>
       <Icon name={icons.link}/>{say(:share)}
     </button>
     <button class="ghost" on.click={@is_helping = true}>
@@ -48,13 +50,13 @@ view LanguageLink() {
 view EarlierWork() {
   <menus.Menu class="ghost">
     view label() { <Icon name={icons.history}/>{say(:earlier_work)} }
-    for nth, sheet in keeping.earlier_work key nth {
-      <menus.MenuItem on.click={keeping.open(sheet.draft())}>
+    for nth, sheet in earlier_work.sheets key nth {
+      <menus.MenuItem on.click={earlier_work.turn_to(sheet.draft())}>
         <span class="sheet-caption">{sheet.caption()}</span>
       </menus.MenuItem>
     }
-    if not keeping.earlier_work.is_empty() { <hr/> }
-    <menus.MenuItem on.click={keeping.ask_to_forget()}>
+    if not earlier_work.sheets.is_empty() { <hr/> }
+    <menus.MenuItem on.click={forgetting.ask_to_forget()}>
       <Icon name={icons.eraser}/>{say(:forget)}
     </menus.MenuItem>
   </menus.Menu>
@@ -70,6 +72,6 @@ view ExampleGroup(title: Str, examples: [Example]) {
 }
 
 fn open(example: Example) {
-  keeping.open(example.draft())
+  earlier_work.turn_to(example.draft())
   joining.set_joined(example.kind == :link)
 }
