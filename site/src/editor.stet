@@ -1,6 +1,7 @@
 // The panel in which the derivation is typed.
 import icons { Icon }
 import ./earlier_work
+import ./field { Field }
 import ./notebook
 import ./selection
 import ./steps { NearVerdict }
@@ -27,7 +28,7 @@ pub view Editor() {
         <Icon name={icons.redo_2}/>
       </button>
     </header>
-    <notebook.Field
+    <Field
       on.select={selection.select_text(value)}
       on.remove={earlier_work.shelve(value.0, value.1)}
     />
