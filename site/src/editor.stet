@@ -30,7 +30,8 @@ pub view Editor() {
     </header>
     <Field
       on.select={selection.select_text(value)}
-      on.remove={earlier_work.shelve(value.0, value.1)}
+      on.delete={earlier_work.shelve(value, :deleted)}
+      on.overwrite={earlier_work.shelve(value, :overwritten)}
     />
     <NearVerdict/>
     <p id="editor-hint" class="hint">{say(:editor_hint)}</p>

@@ -1,9 +1,9 @@
 // The field in which the text is typed. It tells the notebook what the browser's events there mean.
 import browser
+import ./edit_kind { EditKind, kind_of }
 import ./journal { Edit }
 import ./notation { Span }
 import ./notebook
-import ./shelf { Change }
 import ./words { say }
 
 // The browser's name for an edit, such as "insertFromPaste" or "historyUndo".
@@ -34,47 +34,45 @@ fn put_caret_on_line() {
 }
 
 // `on.select` gets the part of the text that's selected, which is empty for a plain caret.
-// `on.remove` gets what a deletion, or typing over everything, leaves, before `draft` has it.
-pub view Field(on.select: Span, on.remove: (Text, Change)) {
+// `on.delete` gets the text that a deletion leaves, and `on.overwrite` the text that's typed or
+// pasted over everything. Both come before the notebook has that text.
+pub view Field(on.select: Span, on.delete: Text, on.overwrite: Text) {
+  // What's known so far of the edit that's under way.
   var selected_lines = (1, 1)
-  var is_overwriting = false
+  var was_all_selected = false
+  var kind = EditKind.typed
 
-  fn note_selection() {
+  fn note_selected_lines() {
     field = document.active_element?.as<HTMLTextAreaElement>() else return
     @selected_lines = (line_at(field, field.selection_start), line_at(field, field.selection_end))
   }
 
-  fn note_overwriting(event: Event) {
+  fn note_whether_all_is_selected(event: Event) {
     // An input method selects what it has composed so far, each time that it replaces it.
     if event.as<InputEvent>()?.is_composing == true { return }
     field = event.target?.as<HTMLTextAreaElement>() else return
-    @is_overwriting = is_all_selected(field)
+    @was_all_selected = is_all_selected(field)
   }
 
-  fn note_removal(input: Event) {
+  fn classify_edit(input: Event) {
     field = input.target?.as<HTMLTextAreaElement>() else return
-
-    // On a phone, Backspace in a word may come as a shorter composition.
-    is_shortened = type_of(input) == "insertCompositionText"
-      and field.value.char_count() < notebook.draft.text.char_count()
-    if @is_overwriting and type_of(input).starts_with("insert") {
-      on.remove((field.value, :overwritten))
-    } else if is_shortened or type_of(input).starts_with("delete") {
-      on.remove((field.value, :deleted))
+    @kind = kind_of(type_of(input), @was_all_selected, notebook.draft.text, field.value)
+    @was_all_selected = false
+    match @kind {
+      :deleted => on.delete(field.value)
+      :typed_over | :pasted_over => on.overwrite(field.value)
+      :typed | :pasted => {}
     }
-
-    @is_overwriting = false
   }
 
-  fn note_edit(input: Event) {
+  fn finish_edit(input: Event) {
     field = input.target?.as<HTMLTextAreaElement>() else return
-    change = Edit {
+    notebook.note_edit(Edit {
       selected: @selected_lines,
       caret_line: line_at(field, field.selection_end),
-      is_typed: not type_of(input).starts_with("insertFrom"),
-    }
+      is_typed: not @kind.is_pasted,
+    })
 
-    notebook.note_edit(change)
     follow_caret()
   }
 
@@ -114,19 +112,30 @@ pub view Field(on.select: Span, on.remove: (Text, Change)) {
     put_caret_on_line()
   }
 
+  // `element` is around the text area. So a listener with `capture` runs before the text area's
+  // own, and any other runs after it. Only that order matters, and not the order of these lines.
   fn listen(element: HTMLElement) {
+    // The browser's Undo and Redo are stopped before the text area can take them for edits.
     element.on_beforeinput(input => refuse_history(input), capture: true)
     element.on_input(input => refuse_history(input), capture: true)
-    document.on_selectionchange(_ => follow_caret())
-    element.on_beforeinput(_ => note_selection())
-    element.on_beforeinput(input => note_overwriting(input))
-    element.on_compositionstart(start => note_overwriting(start))
-    element.on_paste(paste => note_overwriting(paste))
-    element.on_input(input => note_removal(input), capture: true)
 
-    // The field makes the edits for Enter and Tab itself, and those have no beforeinput.
-    element.on_keydown(_ => note_selection(), capture: true)
-    element.on_input(input => note_edit(input))
+    // An edit has three stages. First, note the selection, which it's about to replace. The text
+    // area makes the edits for Enter and Tab at keydown, and those have no beforeinput.
+    element.on_keydown(_ => note_selected_lines(), capture: true)
+    element.on_beforeinput(_ => note_selected_lines())
+    element.on_beforeinput(input => note_whether_all_is_selected(input))
+    element.on_compositionstart(start => note_whether_all_is_selected(start))
+    element.on_paste(paste => note_whether_all_is_selected(paste))
+
+    // Second, the text area has the new text and the notebook still has the old. Once the notebook
+    // has the new one too, that's saved as a plain revision, so any other kind is reported now.
+    element.on_input(input => classify_edit(input), capture: true)
+
+    // Third, the notebook has the new text, and its history can be told.
+    element.on_input(input => finish_edit(input))
+
+    // The caret also moves with no edit.
+    document.on_selectionchange(_ => follow_caret())
   }
 
   <div on.mount={listen(element)}>
