@@ -24,7 +24,11 @@ pub fn shelve(text: Str, change: Change) {
   @trail = @on_shelf.change(it => it.follow(so_far, sheet, change, examples.every_text))
 }
 
-pub fn shelve_present() { shelve(notebook.draft.text, :revised) }
+// If the text was deleted or overwritten, the editor has already said so, and it's the latest.
+pub fn shelve_present() {
+  text = notebook.draft.text
+  shelve(text, if text == @trail.latest.text { :unedited } else { :revised })
+}
 
 // Turns to other work, and leaves the present work on the shelf.
 pub fn turn_to(draft: Draft) {

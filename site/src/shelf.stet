@@ -35,9 +35,15 @@ pub fn Shelf.put(edit self, sheet: Sheet, revises: Text?) -> Bool {
   not is_taken
 }
 
-// How a text in the editor came from the one before it. It's overwritten if all of it was typed or
-// pasted over, and revised in any other way that isn't just deleting.
-pub type Change = deleted | overwritten | revised
+// How a text in the editor came from the one before it.
+pub type Change =
+  | deleted
+  // All of it was typed or pasted over.
+  | overwritten
+  // It was changed in any other way, such as by typing, a rewrite or Undo.
+  | revised
+  // It's the same text, saved again, perhaps with other strands.
+  | unedited
 
 // What a tab remembers from one version of its work to the next.
 pub data Trail {
@@ -46,6 +52,19 @@ pub data Trail {
   own_text: Text? = none,
   // What the editor had before a run of deleting that's still going on.
   before_deleting: Sheet? = none,
+}
+
+// Ends any run of deleting. Work that has given way to a blank or an example then stays on the
+// shelf, so the tab lets go of it.
+fn Trail.settled(self) -> Trail {
+  Trail { latest: @latest, own_text: if @own_text == @latest.text { @own_text } else { none } }
+}
+
+// Begins a run of deleting, unless one is going on. Within a run each piece replaces the last, even
+// if an example comes between them.
+fn Trail.deleting(self) -> Trail {
+  if @before_deleting is not none { return self }
+  Trail { ..@settled(), before_deleting: @latest }
 }
 
 // Neither a blank text nor an example is anyone's work.
@@ -79,46 +98,34 @@ pub fn Shelf.follow(
     }
   }
 
-  before_deleting = match change {
-    :deleted => some(trail.before_deleting else trail.latest)
-    :revised if sheet.text == trail.latest.text => trail.before_deleting
-    else => none
-  }
-
-  // Work that has given way to a blank or an example stays, unless it's just a piece of a deletion.
-  is_still_deleting = before_deleting is not none and trail.before_deleting is not none
-  var own = if is_still_deleting or trail.own_text == trail.latest.text {
-    trail.own_text
-  } else {
-    none
-  }
-
-  is_emptied = sheet.text.is_blank()
-  cleared = if change == :overwritten {
-    some(trail.latest)
-  } else if is_emptied {
-    before_deleting
-  } else {
-    none
-  }
-
-  if cleared is some(whole) {
-    if is_work(whole, examples) {
-      _ = @put(whole, own)
-    } else {
-      @sheets.retain(it => it.text != own)
+  match change {
+    :unedited => @revise(trail, sheet, examples)
+    :revised => @revise(trail.settled(), sheet, examples)
+    :deleted if not sheet.text.is_blank() => @revise(trail.deleting(), sheet, examples)
+    :deleted => {
+      @keep_cleared(trail.deleting(), examples)
+      Trail { latest: sheet }
     }
-
-    own = none
+    :overwritten => {
+      @keep_cleared(trail.settled(), examples)
+      @revise(Trail {}, sheet, examples)
+    }
   }
+}
 
-  if is_work(sheet, examples) {
-    own = if @put(sheet, own) { sheet.text } else { none }
-  }
+// Puts `sheet` in place of the tab's last version, if it's work.
+fn Shelf.revise(edit self, trail: Trail, sheet: Sheet, examples: [Text]) -> Trail {
+  if not is_work(sheet, examples) { return Trail { ..trail, latest: sheet } }
+  is_own = @put(sheet, trail.own_text)
+  Trail { ..trail, latest: sheet, own_text: if is_own { sheet.text } else { none } }
+}
 
-  Trail {
-    latest: sheet,
-    own_text: own,
-    before_deleting: if is_emptied { none } else { before_deleting },
+// Keeps the whole of what has been cleared from the editor, if it was work, and no piece of it.
+fn Shelf.keep_cleared(edit self, trail: Trail, examples: [Text]) {
+  whole = trail.before_deleting else trail.latest
+  if is_work(whole, examples) {
+    _ = @put(whole, trail.own_text)
+  } else {
+    @sheets.retain(it => it.text != trail.own_text)
   }
 }

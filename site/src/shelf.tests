@@ -9,10 +9,21 @@ test "a full shelf drops its oldest sheet, and none for a revision" {
 }
 
 test "typing that passes through another sheet's text leaves that sheet alone" {
-  var shelf = Shelf { sheets: [Sheet { text: "s1" }] }, own: Text? = none
+  var shelf = Shelf { sheets: [Sheet { text: "s1" }] }, trail = Trail {}
   for text in ["s", "s1", "s1^", "s1^2"] {
-    own = if shelf.put(Sheet { text }, own) { text } else { none }
+    trail = shelf.follow(trail, Sheet { text }, :revised, [])
   }
 
   expect texts(shelf) == ["s1^2", "s1"]
+}
+
+test "a revision ends a run of deleting, and saving the same text again doesn't" {
+  (between, change, kept) =
+    each(("s1 s", Change.unedited, "s1 s2"), ("s1 s3", Change.revised, "s1 s3"))
+  var shelf = Shelf {}
+  var trail = shelf.follow(Trail {}, Sheet { text: "s1 s2" }, :revised, [])
+  trail = shelf.follow(trail, Sheet { text: "s1 s" }, :deleted, [])
+  trail = shelf.follow(trail, Sheet { text: between }, change, [])
+  _ = shelf.follow(trail, Sheet { text: "" }, :deleted, [])
+  expect texts(shelf) == [kept]
 }
