@@ -1,33 +1,8 @@
 // A derivation has a word on each line, and each line claims to follow from the one before.
 import ./braid { StrandCount, Symbol, fits, strands_needed }
-import ./grammar { meaning }
+import ./line { Line, are_lines_of, read_lines }
 import ./markov { MarkovMove, find_markov_move, is_markov_move }
 import ./moves { Move, find_move, is_made_by, is_one_move }
-import ./notation { Mistake, Span, Style, Written, is_over_a_limit, symbols_of }
-import ./spelling { typed_in }
-
-pub type Reading = word(List<Written>) | mistake(Mistake)
-
-// `number` counts every line of the text from 1, and `span` is where this one is in that text.
-pub data Line {
-  key number: Size,
-  span: Span,
-  comment: Text,
-  has_tilde: Bool,
-  style: Style,
-  reading: Reading,
-}
-
-pub fn Line.word(self) -> List<Symbol>? {
-  claim if @reading is :word(written) {
-    result is some(word) and word == symbols_of(written)
-  } else {
-    result is none
-  }
-
-  :word(written) = @reading else return none
-  written.map(it => it.symbol)
-}
 
 // A verdict is about a step, and not about the braids. Two lines may be the same braid, or close to
 // the same link, however many moves apart they are, so there's no verdict that they differ.
@@ -253,126 +228,7 @@ pub spec fn Derivation.holds_at(self, step: Int) -> Bool {
   0 <= step < @lines.size - 1 and follows(@lines[step], @lines[step + 1], @strands[step])
 }
 
-// Each of `wholes` that has something to check is among the lines, once and in order, with what it
-// means. No other is. The first has no line above it, so a tilde there doesn't count.
-pub spec fn are_lines_of(lines: [Line], wholes: [[u8]]) -> Bool {
-  is_in_order = every at in 1..lines.size { lines[at - 1].number < lines[at].number }
-  is_complete = every index, whole in wholes {
-    lines.any(line => line.number == index + 1) == not is_wordless(source_of(whole))
-  }
-
-  is_faithful = every line in lines {
-    wholes.get(line.number - 1) is some(whole) and is_reading_of(line.reading, source_of(whole))
-  }
-
-  has_its_tildes = every at, line in lines {
-    wholes.get(line.number - 1) is some(whole)
-      and line.has_tilde == (at > 0 and grammar.has_tilde(source_of(whole)))
-  }
-
-  is_in_order and is_complete and is_faithful and has_its_tildes
-}
-
-spec fn source_of(whole: [u8]) -> [u8] { whole.cut('#').0 }
-
-spec fn is_wordless(source: [u8]) -> Bool {
-  seen = utf8_chars(source).filter(is_visible)
-  seen.size == 0
-    or seen == ['=']
-    or seen == ['~']
-    or seen == ['∼']
-    or (seen.size == 4 and source.contains(`\sim`))
-}
-
-// Anything but a tab, a line's end, a form feed, a space or a no-break space.
-spec fn is_visible(code: Int) -> Bool { code is not 9 | 10 | 12 | 13 | 32 | 160 }
-
-spec fn is_reading_of(reading: Reading, source: [u8]) -> Bool {
-  match reading {
-    :word(written) => meaning(source) == symbols_of(written)
-    :mistake(mistake) => meaning(source) is none or is_over_a_limit(mistake)
-  }
-}
-
-fn has_no_word(source: Str) -> Bool {
-  claim result == is_wordless(source)
-
-  var seen = List<Int>()
-  for character in source.chars {
-    invariant utf8_chars(source).filter(is_visible) == seen + utf8_chars(_rest).filter(is_visible)
-
-    // Text that's pasted from a document often has no-break spaces.
-    if character is ' ' | '\t' | '\n' | '\r' | '\u{c}' | '\u{a0}' { continue }
-    if seen.size == 4 { return false }
-    seen.push(Int(character))
-  }
-
-  seen is [] | ['='] | ['~'] | ['∼'] or source.contains(`\sim`) and seen.size == 4
-}
-
-// Lines that have no word yet are left out. That includes a lone mark, which is about to get one.
-fn read_lines(text: Str) -> List<Line> {
-  claim are_lines_of(result, text.parts('\n'))
-
-  var lines = List<Line>(), start = 0
-  for index, whole in text.split('\n').list() {
-    span = Span { start, end: start + whole.size }
-    start = span.end + 1
-    (source, comment) = whole.cut('#')
-    if has_no_word(source) { continue }
-
-    reading: Reading = :word(notation.parse(source)) catch mistake { :mistake(mistake) }
-    has_tilde = not lines.is_empty() and notation.starts_with_tilde(source)
-    lines.push(Line {
-      number: index + 1,
-      span,
-      comment: (comment else "").trim(),
-      has_tilde,
-      style: notation.style_of(source),
-      reading,
-    })
-  }
-
-  lines
-}
-
 // The line that's shown while the caret is on line `number`, which may be blank.
 pub fn Derivation.position_near(self, number: Int) -> Int {
   @lines.find_last_where(line => line.number <= number) else 0
-}
-
-// The positions of the symbols that are written in `range` of the whole text. Inside a power, one
-// piece of text stands for several symbols, which may be far apart.
-pub fn Line.symbols_in(self, range: Span) -> List<Int> {
-  claim every at in 1..result.size { result[at - 1] < result[at] }
-  claim every at in result { @word() is some(word) and 0 <= at < word.size }
-  claim if @reading is :word(written) {
-    every at, it in written {
-      result.has(at) == share_a_byte(it.source, range, @span.start)
-    }
-  }
-
-  :word(written) = @reading else return []
-  (start, end) = (range.start - @span.start, range.end - @span.start)
-  var positions = List<Int>()
-  for at, it in written {
-    if max(it.source.start, start) < min(it.source.end, end) { positions.push(at) }
-  }
-
-  positions
-}
-
-// `source` counts from the start of its line, which is `offset` bytes into the whole text.
-pub spec fn share_a_byte(source: Span, range: Span, offset: Int) -> Bool {
-  (start, end) = (offset + source.start, offset + source.end)
-  start < end and range.start < range.end and start < range.end and range.start < end
-}
-
-pub data NewLine { word: List<Symbol>, has_tilde: Bool = false }
-
-// The whole text, with `lines` just below this one, and in its style.
-pub fn Line.followed_by(self, lines: [NewLine], text: Str) -> Text {
-  added =
-    lines.map(it => "\n{if it.has_tilde { "~" } else { "=" }} {typed_in(@style, it.word)}").join("")
-  "{text[..@span.end]}{added}{text[@span.end..]}"
 }

@@ -4,6 +4,7 @@ import ./edit_kind { EditKind, kind_of }
 import ./journal { Edit }
 import ./notation { Span }
 import ./notebook
+import ./text_selection { symbols_in }
 import ./words { say }
 
 // The browser's name for an edit, such as "insertFromPaste" or "historyUndo".
@@ -83,7 +84,7 @@ pub view Field(on.select: Span, on.delete: Text, on.overwrite: Text) {
 
     // A drag often starts or ends on the line above the symbols that it's meant for.
     selected =
-      notebook.derivation.lines.first_where(it => not it.symbols_in(range).is_empty())?.number
+      notebook.derivation.lines.first_where(it => not symbols_in(it, range).is_empty())?.number
     notebook.show_line(selected else (before.count("\n") + 1))
     on.select(range)
   }

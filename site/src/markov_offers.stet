@@ -1,8 +1,9 @@
 // Which Markov moves to offer for a line, and how to write the one that's chosen.
 import ./braid { Index, StrandCount, Symbol, fits, max_crossings }
-import ./derivation { Derivation, NewLine, end_of_run }
+import ./derivation { Derivation, end_of_run }
 import ./drafts { Draft }
 import ./markov { MarkovMove, find_markov_move, is_markov_move }
+import ./new_lines { NewLine, with_lines_below }
 
 // The symbols that stand before and after the part of a word that a move leaves alone.
 pub data Ends { head: List<Symbol> = [], tail: List<Symbol> = [] }
@@ -83,7 +84,7 @@ pub fn with_markov_line(
   becomes_spare = at < end_of_run(derivation.lines, 0) and derivation.strands_if_last[at] < strands
   added = detour(derivation, at) + [NewLine { word: next, has_tilde: true }]
   Draft {
-    text: line.followed_by(added, draft.text),
+    text: with_lines_below(draft.text, line, added),
     least_strands: if becomes_spare { strands } else { draft.least_strands },
     caret_line: line.number + added.size,
   }

@@ -1,11 +1,13 @@
 // The derivation that's being written, and the line of it that's on show.
 import extra/code_view
 import ./braid { StrandCount, Symbol, max_strands, strands_needed }
-import ./derivation { Derivation, Line, NewLine, end_of_run, strands_afresh }
+import ./derivation { Derivation, end_of_run, strands_afresh }
 import ./drafts { Draft }
 import ./examples { Example }
 import ./journal { Edit, Journal }
+import ./line { Line }
 import ./markov_offers { with_markov_line }
+import ./new_lines { NewLine, with_lines_below }
 import ./weave { Weave }
 import ./notation
 
@@ -91,7 +93,7 @@ pub fn continue_by_markov(next: List<Symbol>) {
 
 // Shows the first of the new lines.
 pub fn write_below(above: Line, lines: [NewLine]) {
-  text = above.followed_by(lines, @draft.text)
+  text = with_lines_below(@draft.text, above, lines)
   change_to(Draft { ..@draft, text, caret_line: above.number + 1 })
 }
 

@@ -1,9 +1,9 @@
 // Looks for moves that fill a gap in a derivation. It only proposes lines, which are then checked
 // like any others. It gives up after a while, so finding nothing proves nothing.
 import ./braid { StrandCount, Symbol, max_crossings, shared_ends, strands_needed }
-import ./derivation { NewLine }
 import ./markov_offers { markov_offers }
 import ./moves { find_move }
+import ./new_lines { NewLine }
 import ./offers { insertions, rewrites }
 
 pub type Word = List<Symbol>

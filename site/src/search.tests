@@ -1,5 +1,6 @@
 import ./derivation { Derivation }
 import ./helpers { Sketch, word, word_of }
+import ./new_lines { with_lines_below }
 import ./spelling { typed }
 
 // How many moves the search takes, after checking that each of them is one.
@@ -48,7 +49,7 @@ fn filled(text: Str) -> Text? {
   }) else return none
 
   added = try missing_lines(Gap { from, to, has_tilde: before.lines[step + 1].has_tilde })
-  written = before.lines[step].followed_by(added, text)
+  written = with_lines_below(text, before.lines[step], added)
   after = Derivation(written)
   expect after.verdicts[step..step + added.size + 1].all(it => not it.is_gap())
   expect after.strands[..step + 1] + after.strands[step + 1 + added.size..] == before.strands

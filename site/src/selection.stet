@@ -3,6 +3,7 @@ import ./braid { Symbol }
 import ./notation { Span }
 import ./notebook
 import ./offers { after_tap, run_between }
+import ./text_selection { symbols_in }
 
 // A selection remembers the word that it was made in, and means nothing in any other.
 data Selection { line_number: Int, word: List<Symbol>, positions: List<Int> }
@@ -26,7 +27,9 @@ pub fn select(wanted: [Int]) {
 
 pub fn clear() { @made = none }
 
-pub fn select_text(range: Span) { select(notebook.line?.symbols_in(range) else []) }
+pub fn select_text(range: Span) {
+  select(notebook.line.map(it => symbols_in(it, range)) else [])
+}
 
 pub fn tap(at: Int, has_shift: Bool) {
   if has_shift and not @positions.is_empty() {

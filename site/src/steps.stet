@@ -1,7 +1,8 @@
 // The derivation as it has been read: each line's symbols, and the verdict on each step.
 import icons { Icon }
 import ./braid { StrandCount, Symbol, shared_ends }
-import ./derivation { Line, Reason, Verdict }
+import ./derivation { Reason, Verdict }
+import ./line { Line }
 import ./notebook
 import ./search { Braid, Gap, missing_lines }
 import ./spelling { printed }
