@@ -1,9 +1,10 @@
 // Which Markov moves to offer for a line, and how to write the one that's chosen.
 import ./braid { Index, StrandCount, Symbol, fits, max_crossings }
-import ./derivation { Derivation, end_of_run }
+import ./derivation { Derivation }
 import ./drafts { Draft }
 import ./markov { MarkovMove, find_markov_move, is_markov_move }
 import ./new_lines { NewLine, with_lines_below }
+import ./strand_counts { is_before_first_tilde }
 
 // The symbols that stand before and after the part of a word that a move leaves alone.
 pub data Ends { head: List<Symbol> = [], tail: List<Symbol> = [] }
@@ -81,7 +82,8 @@ pub fn with_markov_line(
   next: List<Symbol>,
 ) -> Draft {
   (line, strands) = (derivation.lines[at], derivation.strands[at])
-  becomes_spare = at < end_of_run(derivation.lines, 0) and derivation.strands_if_last[at] < strands
+  becomes_spare =
+    is_before_first_tilde(derivation.lines, at) and derivation.strands_if_last[at] < strands
   added = detour(derivation, at) + [NewLine { word: next, has_tilde: true }]
   Draft {
     text: with_lines_below(draft.text, line, added),
@@ -94,7 +96,9 @@ pub fn with_markov_line(
 // kept by inserting a pair of inverses on it, and cancelling them again.
 fn detour(derivation: Derivation, at: Int) -> List<NewLine> {
   strands = derivation.strands[at]
-  if at < end_of_run(derivation.lines, 0) or derivation.strands_if_last[at] == strands { return [] }
+  if is_before_first_tilde(derivation.lines, at) or derivation.strands_if_last[at] == strands {
+    return []
+  }
 
   word = derivation.lines[at].word() else return []
   [NewLine { word: word + both_signs(strands - 1) }, NewLine { word }]

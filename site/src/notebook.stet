@@ -1,13 +1,14 @@
 // The derivation that's being written, and the line of it that's on show.
 import extra/code_view
 import ./braid { StrandCount, Symbol, max_strands, strands_needed }
-import ./derivation { Derivation, end_of_run, strands_afresh }
+import ./derivation { Derivation }
 import ./drafts { Draft }
 import ./examples { Example }
 import ./journal { Edit, Journal }
 import ./line { Line }
 import ./markov_offers { with_markov_line }
 import ./new_lines { NewLine, with_lines_below }
+import ./strand_counts { is_before_first_tilde, strands_afresh }
 import ./weave { Weave }
 import ./notation
 
@@ -33,8 +34,7 @@ pub live strands =
 
 pub live weave = Weave(@drawn_word, @strands)
 
-// Only the lines before the first tilde can be given spare strands.
-live takes_spare_strands = @line is none or @position < end_of_run(@derivation.lines, 0)
+live takes_spare_strands = @line is none or is_before_first_tilde(@derivation.lines, @position)
 live fewest_strands = max(strands_afresh(@derivation.lines, 0), strands_needed(@drawn_word))
 pub live can_add_strand = @takes_spare_strands and @strands < max_strands
 pub live can_remove_strand = @takes_spare_strands and @strands > @fewest_strands

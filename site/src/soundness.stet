@@ -2,10 +2,11 @@
 // σ₁σ₂⁻¹σ₁ = σ₂σ₁⁻¹σ₂, then some accepted step would change one of the things that equal braids
 // share.
 import ./braid { Symbol, fits, max_strands, strand_in }
-import ./derivation { Derivation, keeps_the_braid }
+import ./derivation { Derivation }
 import ./dynnikov { Place, at_rest, crossed, dragged, is_same_braid, twisted }
 import ./line { Line }
 import ./moves { Kind, is_move_at, is_relation }
+import ./verdict { keeps_the_braid }
 
 part proofs/soundness
 

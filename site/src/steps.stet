@@ -1,11 +1,11 @@
 // The derivation as it has been read: each line's symbols, and the verdict on each step.
 import icons { Icon }
 import ./braid { StrandCount, Symbol, shared_ends }
-import ./derivation { Reason, Verdict }
 import ./line { Line }
 import ./notebook
 import ./search { Braid, Gap, missing_lines }
 import ./spelling { printed }
+import ./verdict { Reason, Verdict }
 import ./words { explain, markov_name, name_of, say }
 
 // As in style.css, which puts the derivation last on a screen that's any narrower.

@@ -1,13 +1,14 @@
 // Drawn derivations that mix moves, near misses, gaps and tildes, checked against a plain model.
 import ./braid { Symbol }
 import ./closure { Closure }
-import ./derivation { Derivation, Verdict }
+import ./derivation { Derivation }
 import ./helpers { Sketch, SmallIndex, word_of }
 import ./linking { linkings }
 import ./moves { find_move }
 import ./notation { Style }
 import ./offers { rewrites }
 import ./spelling { typed, typed_in }
+import ./verdict { Verdict }
 import ./weave { Weave }
 
 pub type Change =
