@@ -23,6 +23,9 @@ pub view Picture() {
 
   // A selection that was made in the drawing is already where the student is looking.
   var picked_here = List<Int>()
+
+  // The frame zooms at two quick clicks even if they're a little apart, as two crossings may be. So
+  // a pick of another crossing than the last puts back the zoom from when the pointer went down.
   var last_picked: Int? = none
   var zoom_at_press: Zoom? = none
 
@@ -62,7 +65,6 @@ pub view Picture() {
   }
 
   fn note_pick(at: Int) {
-    // The frame zooms at two quick clicks even if they're a little apart, as two crossings may be.
     if @zoom_at_press.take() is some(zoom) and at != @last_picked { @zoom = zoom }
     @last_picked = at
     @picked_here = selection.positions

@@ -12,8 +12,6 @@ import ./words { explain, markov_name, name_of, say }
 fn is_wide() -> Bool { Window.matches_media("(min-width: 60rem)") }
 
 pub view Steps() {
-  live lines = notebook.derivation.lines
-
   // In one column the list has no scrolling of its own, and the page mustn't jump from the editor.
   task keep_the_line_in_view {
     restart on notebook.line?.number
@@ -24,16 +22,9 @@ pub view Steps() {
   <section class="derivation panel" aria-label={say(:derivation)}>
     <header><h2>{say(:derivation)}</h2></header>
     <ol class="steps" tabindex="-1">
-      for position, line in @lines key position {
+      for position, line in notebook.derivation.lines key position {
         <li>
-          if notebook.derivation.verdicts.get(position - 1) is some(verdict) {
-            <Step
-              verdict={verdict}
-              before={@lines[position - 1]}
-              after={line}
-              strands={strands_across(position - 1)}
-            />
-          }
+          <StepInto position={position}/>
           <LineButton line={line} is_current={position == notebook.position}/>
         </li>
       }
@@ -56,18 +47,12 @@ pub view NearVerdict() {
   if not @is_needed { return }
 
   line = notebook.line else return
-  step = notebook.position - 1
 
   <div class="near-verdict">
     if line.reading is :mistake(mistake) {
       <p class="mistake">{explain(mistake.problem)}</p>
-    } else if notebook.derivation.verdicts.get(step) is some(verdict) {
-      <Step
-        verdict={verdict}
-        before={notebook.derivation.lines[step]}
-        after={line}
-        strands={strands_across(step)}
-      />
+    } else {
+      <StepInto position={notebook.position}/>
     }
   </div>
 }
@@ -88,8 +73,18 @@ view LineButton(line: Line, is_current: Bool) {
   </button>
 }
 
-fn strands_across(step: Int) -> (StrandCount, StrandCount) {
-  (notebook.derivation.strands[step], notebook.derivation.strands[step + 1])
+// The first line has no step into it, so there this shows nothing.
+view StepInto(position: Int) {
+  lines = notebook.derivation.lines
+  strands = notebook.derivation.strands
+  verdict = notebook.derivation.verdicts.get(position - 1) else return
+
+  <Step
+    verdict={verdict}
+    before={lines[position - 1]}
+    after={lines[position]}
+    strands={(strands[position - 1], strands[position])}
+  />
 }
 
 view Step(verdict: Verdict, before: Line, after: Line, strands: (StrandCount, StrandCount)) {
