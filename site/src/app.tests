@@ -1,5 +1,5 @@
 import test_tabs { css, open_tab, wait }
-import ./reading { crossings_drawn, crossings_seen, number_in, open_with }
+import ./page_helpers { crossings_drawn, crossings_seen, number_in, open_with }
 
 with test_tabs
 

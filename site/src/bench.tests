@@ -1,5 +1,5 @@
 import test_tabs { BrowserTab, css, role }
-import ./reading { crossings_drawn, open_with }
+import ./page_helpers { crossings_drawn, open_with }
 
 with test_tabs
 

@@ -3,7 +3,7 @@ import json
 import random
 import test_tabs { BrowserTab, css, open_tab }
 import ./drafts { Sheet }
-import ./reading { choose, erase, key_in, listed }
+import ./page_helpers { choose, erase, key_in, listed }
 import ./shelf { Shelf }
 
 with test_tabs
@@ -99,7 +99,8 @@ test "indenting the whole text isn't typing over it" {
   expect tab.value("Braid words") == "  s1\n  s2" and listed(tab) == []
 }
 
-// The ticket's rule. `cleared` has the latest first.
+// A plain model of Earlier work. It has the present text, and each that was typed over or deleted
+// until nothing was left, as it stood before that began. `cleared` has the latest first.
 data Model { present: Sheet, cleared: List<Sheet> = [], before_deleting: Sheet? = none }
 
 fn Model.keep(edit self, sheet: Sheet) {

@@ -1,4 +1,4 @@
-import ./helpers { word }
+import ./rule_helpers { word }
 
 fn loops_of(line: Str, strands: Int) -> List<List<Int>> {
   Closure(Weave(word(line), strands)).loops.map(loop_strands => loop_strands.sorted())

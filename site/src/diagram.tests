@@ -1,6 +1,6 @@
 import random
 import ./braid { Symbol, strands_needed }
-import ./helpers { Sketch, word, word_of }
+import ./rule_helpers { Sketch, word, word_of }
 import ./tracing { read_crossings }
 
 fn expect_a_faithful_drawing(weave: Weave, bend: F64) {

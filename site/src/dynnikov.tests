@@ -1,5 +1,5 @@
 // The coordinates are a definition, so no proof would notice if they were copied out wrongly.
-import ./helpers { are_same_braid, word }
+import ./rule_helpers { are_same_braid, word }
 
 // Each word of four of these symbols.
 fn words_of(line: Str) -> List<List<Symbol>> {

@@ -2,7 +2,7 @@
 import json
 import random
 import test_tabs { BrowserTab, css, open_tab, role }
-import ./reading { choose, key_in, listed, open_with }
+import ./page_helpers { choose, key_in, listed, open_with }
 import ./shelf { Shelf }
 
 with test_tabs

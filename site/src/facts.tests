@@ -1,6 +1,6 @@
 import test_tabs { BrowserTab, css, wait }
 import ./band { Point }
-import ./reading { crossings_seen, number_in, open_with }
+import ./page_helpers { crossings_seen, number_in, open_with }
 import ./tracing { styled }
 
 with test_tabs

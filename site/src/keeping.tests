@@ -2,7 +2,7 @@ import json
 import random
 import test_tabs { BrowserTab, TabStorageArea, css, open_blank_tab, open_tab, role, wait }
 import ./drafts { Kept }
-import ./reading { choose, link_from, listed, open_with }
+import ./page_helpers { choose, link_from, listed, open_with }
 
 with test_tabs
 

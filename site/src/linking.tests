@@ -1,5 +1,5 @@
-import ./helpers { Sketch, word, word_of }
 import ./moves
+import ./rule_helpers { Sketch, word, word_of }
 import ./weave { Weave }
 
 fn closed(line: Str, strands: Int) -> Closure { Closure(Weave(word(line), strands)) }

@@ -1,4 +1,4 @@
-import ./helpers { word }
+import ./rule_helpers { word }
 
 fn found(before: Str, after: Str, strands: StrandCount) -> MarkovMove? {
   find_markov_move(word(before), word(after), strands)

@@ -1,6 +1,6 @@
-import ./helpers { Sketch, SmallIndex, word, word_of }
+import ./derivation_model { Walk }
+import ./rule_helpers { Sketch, SmallIndex, word, word_of }
 import ./spelling { typed }
-import ./wandering { Walk }
 
 fn offered(text: Str) -> List<Text> {
   markov_menu(Derivation(text), 0).map(it => "{it.move.name}: {typed(it.next)}")

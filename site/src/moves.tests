@@ -1,4 +1,4 @@
-import ./helpers { Sketch, are_same_braid, word, word_of }
+import ./rule_helpers { Sketch, are_same_braid, word, word_of }
 
 fn found(before: Str, after: Str) -> (Kind, Int)? {
   move = try find_move(word(before), word(after))

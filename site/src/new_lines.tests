@@ -1,6 +1,6 @@
 import ./derivation { Derivation }
-import ./helpers { Sketch, word, word_of }
 import ./line { Content, readings, text_of }
+import ./rule_helpers { Sketch, word, word_of }
 import ./spelling { typed }
 
 test "words that are written below a line read back there, and leave the other lines alone" (

@@ -1,6 +1,6 @@
 import random
 import test_tabs { BrowserTab, css, open_tab, wait }
-import ./reading { choose, erase, key_in, open_with }
+import ./page_helpers { choose, erase, key_in, open_with }
 
 with test_tabs
 

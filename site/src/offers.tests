@@ -1,4 +1,4 @@
-import ./helpers { word }
+import ./rule_helpers { word }
 
 fn offered(line: Str, selected: [Int]) -> (List<Text>, Bool) {
   found = offers(word(line), selected)

@@ -1,5 +1,5 @@
 import test_tabs { BoundingBox, BrowserTab, css, wait }
-import ./reading { open_with }
+import ./page_helpers { open_with }
 
 with test_tabs
 

@@ -1,6 +1,6 @@
 import ./derivation { Derivation }
-import ./helpers { Sketch, word, word_of }
 import ./new_lines { with_lines_below }
+import ./rule_helpers { Sketch, word, word_of }
 import ./spelling { typed }
 
 // How many moves the search takes, after checking that each of them is one.

@@ -1,5 +1,5 @@
 import test_tabs { BrowserTab, css, wait }
-import ./reading { crossings_seen, number_in, open_with }
+import ./page_helpers { crossings_seen, number_in, open_with }
 
 with test_tabs
 

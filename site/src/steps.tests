@@ -1,5 +1,5 @@
 import test_tabs { BrowserTab, css, open_tab, wait }
-import ./reading { crossings_drawn, link_from, open_with }
+import ./page_helpers { crossings_drawn, link_from, open_with }
 
 with test_tabs
 

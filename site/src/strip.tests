@@ -1,7 +1,7 @@
 // A person aims at where a symbol was, so these tests point at places, and not at elements.
 import random
 import test_tabs { BoundingBox, BrowserTab, css, open_tab, wait }
-import ./reading { choose, open_with }
+import ./page_helpers { choose, open_with }
 
 with test_tabs
 

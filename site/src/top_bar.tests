@@ -1,5 +1,5 @@
 import test_tabs { css, open_tab }
-import ./reading { choose, open_with }
+import ./page_helpers { choose, open_with }
 
 with test_tabs
 

@@ -1,4 +1,4 @@
-import ./helpers { word }
+import ./rule_helpers { word }
 
 test "the strands are followed from crossing to crossing" {
   weave = Weave(word("s1 s2' s1 s1"), 4)

@@ -1,6 +1,6 @@
 // What the page says in Vietnamese, wherever a wrong word or a swapped number would mislead.
-import test_tabs { BrowserTab, css, wait, wait }
-import ./reading { open_with }
+import test_tabs { BrowserTab, css, wait }
+import ./page_helpers { open_with }
 
 with test_tabs
 

@@ -43,6 +43,10 @@ pub fn link_from(tab: BrowserTab) -> Text {
   "/#{tab.copied()?.cut('#').1 else panic("a link has been copied")}"
 }
 
+pub fn number_in(tab: BrowserTab, selector: Str, attribute: Str) -> F64 {
+  tab.attribute(css(selector), attribute)?.to_float() else panic("{selector} has no {attribute}")
+}
+
 // The crossings in the paths of an <svg>, which has an edge for each strand and then a fill.
 pub fn crossings_seen(tab: BrowserTab, svg: Str = ".picture") -> List<Seen> {
   count = tab.count(css("{svg} .rope"))
@@ -51,10 +55,6 @@ pub fn crossings_seen(tab: BrowserTab, svg: Str = ".picture") -> List<Seen> {
   })
 
   read_crossings(strands)
-}
-
-pub fn number_in(tab: BrowserTab, selector: Str, attribute: Str) -> F64 {
-  tab.attribute(css(selector), attribute)?.to_float() else panic("{selector} has no {attribute}")
 }
 
 // The same from left to right, in words.

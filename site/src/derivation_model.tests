@@ -2,11 +2,11 @@
 import ./braid { Symbol }
 import ./closure { Closure }
 import ./derivation { Derivation }
-import ./helpers { Sketch, SmallIndex, word_of }
 import ./linking { linkings }
 import ./moves { find_move }
 import ./notation { Style }
 import ./offers { rewrites }
+import ./rule_helpers { Sketch, SmallIndex, word_of }
 import ./spelling { typed, typed_in }
 import ./verdict { Verdict }
 import ./weave { Weave }
