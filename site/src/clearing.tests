@@ -3,17 +3,10 @@ import json
 import random
 import test_tabs { BrowserTab, css, open_tab }
 import ./drafts { Sheet }
-import ./page_helpers { choose, erase, key_in, listed }
+import ./page_helpers { choose, erase, key_in, listed, open_and_key_in }
 import ./shelf { Shelf }
 
 with test_tabs
-
-fn write_afresh(text: Str) -> BrowserTab {
-  tab = open_tab("/")
-  erase(tab)
-  key_in(tab, text)
-  tab
-}
 
 type Way = backspace | delete | erase | type_over | paste_over
 
@@ -36,7 +29,7 @@ fn clear(tab: BrowserTab, way: Way, next: Str) {
 
 test "however a derivation is cleared, it's kept whole and alone, with its strands" {
   set_time_limit(180s)
-  tab = write_afresh("s1 s2 s1\n= s2 s1 s2")
+  tab = open_and_key_in("s1 s2 s1\n= s2 s1 s2")
   tab.click("Add a strand")
   clear(tab, Way.all[each(0..Way.all.size)], "s1^3")
   tab.reload()
@@ -47,7 +40,7 @@ test "however a derivation is cleared, it's kept whole and alone, with its stran
 }
 
 test "a correction replaces the version before it" {
-  tab = write_afresh("s1 s2 s3")
+  tab = open_and_key_in("s1 s2 s3")
   tab.press("backspace")
   key_in(tab, "1")
   choose(tab, "Hopf link")
@@ -57,7 +50,7 @@ test "a correction replaces the version before it" {
 test "a reload ends a run of deleting, and a click elsewhere doesn't" {
   set_time_limit(120s)
   is_reloaded = each(true, false)
-  tab = write_afresh("s1 s2 s3")
+  tab = open_and_key_in("s1 s2 s3")
   for _ in 0..3 { tab.press("backspace") }
   if is_reloaded { tab.reload() } else { tab.click(css("h1")) }
   clear(tab, :backspace, "")
@@ -76,7 +69,7 @@ test "an Undo that turns a text back into an example leaves that text in Earlier
 
 test "no piece of an example is kept, and deleting through an example leaves none either" {
   addition = each("", " s2")
-  tab = write_afresh("")
+  tab = open_and_key_in("")
   choose(tab, "Hopf link")
   tab.press_in("Braid words", "ctrl+end")
   key_in(tab, addition)
@@ -85,7 +78,7 @@ test "no piece of an example is kept, and deleting through an example leaves non
 }
 
 test "once Undo has gone back to other work, that's the work which deleting clears" {
-  tab = write_afresh("s1 s2")
+  tab = open_and_key_in("s1 s2")
   clear(tab, :paste_over, "s3 s4")
   tab.press("backspace")
   for _ in 0..2 { tab.click("Undo") }
@@ -94,7 +87,7 @@ test "once Undo has gone back to other work, that's the work which deleting clea
 }
 
 test "indenting the whole text isn't typing over it" {
-  tab = write_afresh("s1\ns2")
+  tab = open_and_key_in("s1\ns2")
   for key in ["ctrl+a", "tab"] { tab.press(key) }
   expect tab.value("Braid words") == "  s1\n  s2" and listed(tab) == []
 }
@@ -163,7 +156,7 @@ fn carry_out(tab: BrowserTab, deed: Deed, way: Way, next: Str, edit model: Model
 test "whatever is typed and deleted, just the present text and those that were cleared are kept" {
   set_time_limit(300s)
   var rng = random.new(each(0..4))
-  tab = write_afresh("")
+  tab = open_and_key_in("")
   var model = Model { present: Sheet { text: "" } }
   deeds = Deed.all[..] + [Deed.write, :write, :backspace, :clear, :clear]
   for count in 0..letters.size / 2 {

@@ -2,7 +2,7 @@ import json
 import random
 import test_tabs { BrowserTab, TabStorageArea, css, open_blank_tab, open_tab, role, wait }
 import ./drafts { Kept }
-import ./page_helpers { choose, link_from, listed, open_with }
+import ./page_helpers { choose, link_from, link_to_s3, listed, open_with }
 
 with test_tabs
 
@@ -101,17 +101,16 @@ type Newcomer = example | link_here | link_in_new_tab | typing_in_new_tab | typi
 
 test "whatever takes the place of someone's work, they can get it back on another day" {
   set_time_limit(300s)
-  (newcomer, link) = (Newcomer.all[each(0..Newcomer.all.size)], "/#%7B%22text%22%3A%22s3%22%7D")
+  newcomer = Newcomer.all[each(0..Newcomer.all.size)]
   older = open_with("s4")
   mine = open_with("s1 s5 s1")
   match newcomer {
     :example => {
-      mine.click("Examples")
-      mine.click(role(:menuitem, "Hopf link"))
+      choose(mine, "Hopf link")
       mine.type("Braid words", "s3")
     }
-    :link_here => mine.visit(link)
-    :link_in_new_tab => open_tab(link).close()
+    :link_here => mine.visit(link_to_s3)
+    :link_in_new_tab => open_tab(link_to_s3).close()
     :typing_in_new_tab => open_with("s3").close()
     :typing_in_older_tab => older.type("Braid words", "s3")
   }
@@ -147,7 +146,7 @@ test "work that was saved before there was a shelf outlasts a link" {
   set_time_limit(120s)
   tab = open_tab("/")
   tab.store(:local, "braids", `{"text":"s1 s5 s1"}`)
-  linked = open_tab("/#%7B%22text%22%3A%22s3%22%7D")
+  linked = open_tab(link_to_s3)
   linked.reload()
   expect linked.value("Braid words") == "s3" and can_get_back(linked, "s1 s5 s1")
 }
@@ -218,8 +217,7 @@ fn all_stored(tab: BrowserTab) -> Text {
 test "work is forgotten only if the student agrees, and then stays forgotten" {
   set_time_limit(120s)
   tab = open_with("s1^5")
-  tab.click("Examples")
-  tab.click(role(:menuitem, "Hopf link"))
+  choose(tab, "Hopf link")
   tab.type("Braid words", "s1^7")
   stored = all_stored(tab)
   expect stored.contains("s1^5") and stored.contains("s1^7")

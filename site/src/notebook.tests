@@ -1,16 +1,8 @@
 import random
 import test_tabs { BrowserTab, css, open_tab, wait }
-import ./page_helpers { choose, erase, key_in, open_with }
+import ./page_helpers { choose, erase, key_in, link_to_s3, open_with_step_ended }
 
 with test_tabs
-
-// The editor has `text`, and has just got the focus, with the caret at the end.
-fn start_with(text: Str) -> BrowserTab {
-  tab = open_with(text)
-  tab.click(css("h1"))
-  tab.press_in("Braid words", "ctrl+end")
-  tab
-}
 
 fn text_after(tab: BrowserTab, button: Str) -> Text {
   tab.click(button)
@@ -19,7 +11,7 @@ fn text_after(tab: BrowserTab, button: Str) -> Text {
 
 test "Undo takes back one typed line, with the line break before it" {
   set_time_limit(120s)
-  tab = start_with("s1 s2 s1 s1")
+  tab = open_with_step_ended("s1 s2 s1 s1")
   key_in(tab, "\ns2 s1 s2 s1\ns2 s2 s1 s2\ns2")
   expect text_after(tab, "Undo") == "s1 s2 s1 s1\ns2 s1 s2 s1\ns2 s2 s1 s2"
   expect tab.texts(css(".conclusion")) == ["Lines 1 and 3 are the same braid, by 2 moves."]
@@ -29,7 +21,7 @@ test "Undo takes back one typed line, with the line break before it" {
 }
 
 test "typing in another line is another step" {
-  tab = start_with("s1\ns2")
+  tab = open_with_step_ended("s1\ns2")
   for (place, text) in [("up", " s1"), ("down", " s2")] {
     tab.press(place)
     key_in(tab, text)
@@ -40,7 +32,7 @@ test "typing in another line is another step" {
 }
 
 test "typing over several lines is a step by itself" {
-  tab = start_with("s1 s3")
+  tab = open_with_step_ended("s1 s3")
   key_in(tab, "\ns3 s1")
   tab.press("ctrl+a")
   key_in(tab, "e")
@@ -49,7 +41,7 @@ test "typing over several lines is a step by itself" {
 }
 
 test "Enter is one step with the indent that it keeps, and so is Tab on several lines" {
-  tab = start_with("  s1")
+  tab = open_with_step_ended("  s1")
   key_in(tab, "\ns2")
   for key in ["ctrl+a", "tab"] { tab.press(key) }
   expect tab.value("Braid words") == "    s1\n    s2"
@@ -58,9 +50,9 @@ test "Enter is one step with the indent that it keeps, and so is Tab on several 
 }
 
 test "a link that opens while the editor has the focus ends the step of typing" {
-  tab = start_with("s1")
+  tab = open_with_step_ended("s1")
   key_in(tab, " s2")
-  tab.visit("/#%7B%22text%22%3A%22s3%22%7D")
+  tab.visit(link_to_s3)
   tab.press_in("Braid words", "ctrl+end")
   key_in(tab, " s4")
   for text in ["s3", "s1 s2", "s1"] { expect text_after(tab, "Undo") == text }
@@ -105,7 +97,7 @@ test "Ctrl+Y brings back all that Ctrl+Z took" {
 
 test "after Ctrl+Z or Ctrl+Y, typing goes on at the end of the line on show" {
   (is_redone, text) = each((false, "s1^2\ns2"), (true, "s1 s3^2\ns2"))
-  tab = start_with("s1\ns2")
+  tab = open_with_step_ended("s1\ns2")
   tab.press("up")
   key_in(tab, " s3")
   tab.press("ctrl+z")
@@ -195,7 +187,7 @@ fn strike(tab: BrowserTab, stroke: Stroke, text: Str) {
 test "whatever is typed, Undo goes back a step at a time, and Redo retraces the steps" {
   set_time_limit(120s)
   var rng = random.new(each(0..6))
-  tab = start_with("s1\ns2\ns3")
+  tab = open_with_step_ended("s1\ns2\ns3")
   var model = Model { text: "s1\ns2\ns3", anchor: 8, caret: 8, starts: [] }
 
   // Most strokes are letters, so that a step often has several.

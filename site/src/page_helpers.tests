@@ -1,11 +1,37 @@
 // Shared by the tests of the page.
-import test_tabs { BrowserTab, css, open_tab, role }
+import test_tabs { BrowserTab, css, open_tab, role, wait }
 import ./band { Point }
 import ./tracing { Seen, read_crossings }
 
+// A new tab, in which `text` has been typed over whatever the page opened on. The caret is at its
+// end, and the step of typing is still going on.
 pub fn open_with(text: Str) -> BrowserTab {
   tab = open_tab("/")
   tab.type("Braid words", text)
+  tab
+}
+
+// The same in a window of that size.
+pub fn open_at(width: Int, height: Int, text: Str) -> BrowserTab {
+  tab = open_with(text)
+  tab.resize(width, height)
+  wait(100ms)
+  tab
+}
+
+// The same as `open_with`, but the step of typing has ended, so Undo will stop at `text`.
+pub fn open_with_step_ended(text: Str) -> BrowserTab {
+  tab = open_with(text)
+  tab.click(css("h1"))
+  tab.press_in("Braid words", "ctrl+end")
+  tab
+}
+
+// Here the editor is emptied first, so nothing is typed over, and then each key is pressed.
+pub fn open_and_key_in(text: Str) -> BrowserTab {
+  tab = open_tab("/")
+  erase(tab)
+  key_in(tab, text)
   tab
 }
 
@@ -37,6 +63,9 @@ pub fn listed(tab: BrowserTab, menu: Str = "Earlier work") -> List<Text> {
   tab.press("escape")
   captions
 }
+
+// Its fragment is {"text":"s3"}.
+pub const link_to_s3 = "/#%7B%22text%22%3A%22s3%22%7D"
 
 pub fn link_from(tab: BrowserTab) -> Text {
   tab.click("Copy link")

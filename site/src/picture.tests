@@ -1,16 +1,9 @@
 import test_tabs { BoundingBox, BrowserTab, css, wait }
-import ./page_helpers { open_with }
+import ./page_helpers { open_at, open_with }
 
 with test_tabs
 
 const long = "(s1 s2^-1)^20"
-
-fn open_at(width: Int, height: Int, text: Str) -> BrowserTab {
-  tab = open_with(text)
-  tab.resize(width, height)
-  wait(100ms)
-  tab
-}
 
 fn is_inside(box: BoundingBox, frame: BoundingBox) -> Bool {
   is_across = frame.x <= box.x and box.x + box.width <= frame.x + frame.width

@@ -1,5 +1,5 @@
 import test_tabs { BrowserTab, css, open_tab, wait }
-import ./page_helpers { crossings_drawn, link_from, open_with }
+import ./page_helpers { crossings_drawn, link_from, open_at, open_with }
 
 with test_tabs
 
@@ -250,13 +250,6 @@ test "a move that needs a strand which the line above lacks says so" {
   expect tab.name_of(css(".picture")) == "A braid of 3 strands with 5 crossings"
 }
 
-fn open_on_a_phone(text: Str) -> BrowserTab {
-  tab = open_with(text)
-  tab.resize(390, 800)
-  wait(100ms)
-  tab
-}
-
 fn expect_on_screen_below_the_editor(tab: BrowserTab) {
   (field, verdict) = (tab.bounding_box("Braid words"), tab.bounding_box(css(".near-verdict")))
   expect field.y >= 0.0 and 0.0 <= verdict.y - (field.y + field.height) < 20.0
@@ -264,7 +257,7 @@ fn expect_on_screen_below_the_editor(tab: BrowserTab) {
 }
 
 test "on a phone the verdict is on the screen with the editor, and claims no more than it knows" {
-  tab = open_on_a_phone("s1 s2 s1\ns2 s1 s2")
+  tab = open_at(390, 800, "s1 s2 s1\ns2 s1 s2")
   expect tab.texts(css(".near-verdict")) == ["Braid relation σ₁ σ₂ σ₁ → σ₂ σ₁ σ₂"]
   expect_on_screen_below_the_editor(tab)
   for _ in 0..3 { tab.press("backspace") }
@@ -274,13 +267,13 @@ test "on a phone the verdict is on the screen with the editor, and claims no mor
 }
 
 test "on a phone a Markov move is named just below the editor" {
-  tab = open_on_a_phone("s1^3 s2\n~ s1^3")
+  tab = open_at(390, 800, "s1^3 s2\n~ s1^3")
   expect tab.texts(css(".near-verdict")) == ["Destabilize"]
   expect_on_screen_below_the_editor(tab)
 }
 
 test "below the editor is the step into the line on show, or else its mistake" {
-  tab = open_on_a_phone("s1 s3\n\ns3 s1\n(s3 s1)\ns12\ns1")
+  tab = open_at(390, 800, "s1 s3\n\ns3 s1\n(s3 s1)\ns12\ns1")
   for said in [
     "Not checked until both lines can be read",
     "Symbols go from s1 to s11.",
@@ -298,7 +291,7 @@ test "below the editor is the step into the line on show, or else its mistake" {
 
 test "the verdict on the longest words fits a phone, and a wide screen doesn't repeat it" {
   set_time_limit(120s)
-  tab = open_on_a_phone("s1^300\ns2^300")
+  tab = open_at(390, 800, "s1^300\ns2^300")
   expect_on_screen_below_the_editor(tab)
   for (width, copies) in [(959, 2), (960, 1)] {
     tab.resize(width, 800)
