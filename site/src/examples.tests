@@ -2,24 +2,17 @@
 import json
 import random
 import test_tabs { BrowserTab, css, open_tab, role }
-import ./page_helpers { choose, key_in, listed, open_with }
+import ./page_helpers { choose, forget_in, key_in, link_from, listed, open_examples, open_with }
 import ./shelf { Shelf }
 
 with test_tabs
-
-fn choose_in_vietnamese(tab: BrowserTab, example: Str) {
-  tab.click("Ví dụ")
-  tab.click(role(:menuitem, example))
-}
-
-fn listed_in_vietnamese(tab: BrowserTab) -> List<Text> { listed(tab, menu: "Bài đã làm") }
 
 test "an example isn't kept after a change of language, either way" {
   set_time_limit(120s)
   tab = open_tab("/")
   tab.click("Tiếng Việt")
-  choose_in_vietnamese(tab, "Liên kết Hopf")
-  expect listed_in_vietnamese(tab) == []
+  choose(tab, "Liên kết Hopf")
+  expect listed(tab) == []
   tab.click("English")
   expect tab.value("Braid words") == "# Liên kết Hopf\ns1^2"
   choose(tab, "Trefoil knot")
@@ -47,7 +40,7 @@ test "an example from the other language isn't kept when it's deleted or typed o
   }
 
   expect tab.value("Các từ bện") == if is_typed_over { "s3" } else { "" }
-  expect listed_in_vietnamese(tab) == []
+  expect listed(tab) == []
 }
 
 test "an example from the other language isn't kept by a new tab" {
@@ -57,8 +50,8 @@ test "an example from the other language isn't kept by a new tab" {
   first.close()
   tab = open_tab(address)
   expect tab.value("Các từ bện") == "# Hopf link\ns1^2"
-  choose_in_vietnamese(tab, "Nút ba lá")
-  expect listed_in_vietnamese(tab) == []
+  choose(tab, "Nút ba lá")
+  expect listed(tab) == []
 }
 
 test "an example that's changed in the other language is kept" {
@@ -66,8 +59,8 @@ test "an example that's changed in the other language is kept" {
   tab = open_hopf_and_change_language()
   tab.press_in("Các từ bện", "ctrl+end")
   key_in(tab, " s2")
-  choose_in_vietnamese(tab, "Nút ba lá")
-  expect listed_in_vietnamese(tab) == ["# Hopf link / s1^2 s2"]
+  choose(tab, "Nút ba lá")
+  expect listed(tab) == ["# Hopf link / s1^2 s2"]
 }
 
 test "an example's word is kept under another comment, or under none" {
@@ -75,15 +68,15 @@ test "an example's word is kept under another comment, or under none" {
   text = each("# Bài 1\ns1^2", "s1^2", "# Nút ba lá\ns1^2")
   tab = open_with(text)
   tab.click("Tiếng Việt")
-  choose_in_vietnamese(tab, "Nút ba lá")
-  expect listed_in_vietnamese(tab) == [text.replace("\n", " / ")]
+  choose(tab, "Nút ba lá")
+  expect listed(tab) == [text.replace("\n", " / ")]
 }
 
 test "the example that a tab starts over on isn't kept when it changes language" {
   set_time_limit(120s)
   (first, second) = (open_tab("/"), open_tab("/"))
   second.click("Tiếng Việt")
-  for target in ["Earlier work", "Forget my work", "Forget it all"] { first.click(target) }
+  forget_in(first)
   second.click("English")
   expect listed(first) == []
   choose(second, "Hopf link")
@@ -98,13 +91,9 @@ test "a tab that has only changed language doesn't hide the latest work from a n
   expect open_tab("/").value(css("textarea")) == "s2^7"
 }
 
-fn click_either(tab: BrowserTab, english: Str, vietnamese: Str) {
-  tab.click(if tab.is_visible("Tiếng Việt") { english } else { vietnamese })
-}
-
 // Returns the example's text, in the tab's language.
 fn choose_nth(tab: BrowserTab, nth: Int) -> Text {
-  click_either(tab, "Examples", "Ví dụ")
+  open_examples(tab)
   tab.click(role(:menuitem, tab.texts(css("[role=group] > [role=menuitem]"))[nth]))
   tab.value(css("textarea"))
 }
@@ -123,8 +112,7 @@ test "no example is kept when it comes by a link, whichever languages the two pa
 
   for nth in 0..Example.all.size {
     text = choose_nth(sender, nth)
-    click_either(sender, "Copy link", "Chép link")
-    friend.visit("{friend.address()}#{sender.copied()?.cut('#').1 else ""}")
+    friend.visit("{friend.address()}#{link_from(sender).cut('#').1 else ""}")
     expect friend.value(css("textarea")) == text
     expect shelved(sender) == [] and shelved(friend) == []
   }
@@ -163,9 +151,7 @@ test "whatever two tabs do in either language, just the texts that the student w
         tab.paste(editor, "# {count}\n{Example.all[rng.below(Example.all.size)].words}")
       }
       :forget => {
-        click_either(tab, "Earlier work", "Bài đã làm")
-        click_either(tab, "Forget my work", "Xóa bài của tôi")
-        tab.click(css("dialog .danger"))
+        forget_in(tab)
         written.clear()
       }
     }

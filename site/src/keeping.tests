@@ -2,7 +2,7 @@ import json
 import random
 import test_tabs { BrowserTab, TabStorageArea, css, open_blank_tab, open_tab, role, wait }
 import ./drafts { Kept }
-import ./page_helpers { choose, link_from, link_to_s3, listed, open_with }
+import ./page_helpers { choose, forget_in, link_from, link_to_s3, listed, open_with }
 
 with test_tabs
 
@@ -194,16 +194,6 @@ test "however a link ends its lines, those that are checked are those in the edi
 
 const full_twist = "(s1 s2)^3\n= s1 s2 s1 s1 s2 s1\n= (s1 s2 s1)^2"
 
-fn ask_to_forget_in(tab: BrowserTab) {
-  tab.click("Earlier work")
-  tab.click(role(:menuitem, "Forget my work"))
-}
-
-fn forget_in(tab: BrowserTab) {
-  ask_to_forget_in(tab)
-  tab.click("Forget it all")
-}
-
 fn expect_first_visit(tab: BrowserTab) {
   expect tab.value("Braid words") == "# A full twist is two half twists\n{full_twist}"
   expect tab.is_disabled("Undo") and tab.is_disabled("Redo") and listed(tab) == []
@@ -222,7 +212,8 @@ test "work is forgotten only if the student agrees, and then stays forgotten" {
   stored = all_stored(tab)
   expect stored.contains("s1^5") and stored.contains("s1^7")
 
-  ask_to_forget_in(tab)
+  tab.click("Earlier work")
+  tab.click(role(:menuitem, "Forget my work"))
   expect tab.has_text(css("dialog"), "This can't be undone.")
   expect tab.has_text(css("dialog"), "The page's other tabs in this browser are cleared too.")
   tab.click("Cancel")
@@ -236,7 +227,7 @@ test "work is forgotten only if the student agrees, and then stays forgotten" {
   expect_first_visit(tab)
   expect_first_visit(open_tab("/"))
   tab.click("Tiếng Việt")
-  expect tab.value("Các từ bện").ends_with(full_twist) and listed(tab, menu: "Bài đã làm") == []
+  expect tab.value("Các từ bện").ends_with(full_twist) and listed(tab) == []
   expect tab.is_disabled("Hoàn tác") and tab.is_disabled("Làm lại")
 }
 
@@ -355,11 +346,6 @@ test "however a tab wakes that slept through it, it starts over, and later work 
 
 type Deed = write | erase | undo | reload | reopen | change_language | forget
 
-fn forget_in_either_language(tab: BrowserTab) {
-  if tab.is_visible("Tiếng Việt") { return forget_in(tab) }
-  for target in ["Bài đã làm", "Xóa bài của tôi", "Xóa hết"] { tab.click(target) }
-}
-
 test "whatever three tabs do, none has forgotten work, and each keeps what it has written since" {
   set_time_limit(300s)
   var rng = random.new(each(0..3))
@@ -381,7 +367,7 @@ test "whatever three tabs do, none has forgotten work, and each keeps what it ha
       :reopen => tabs[at] = reopened(tab)
       :change_language => tab.click(css(".top > a"))
       :forget => {
-        forget_in_either_language(tab)
+        forget_in(tab)
         forgotten.append(replace(edit written, []))
       }
     }
@@ -464,7 +450,9 @@ test "a closed tab that's reopened has its own work, unless that has been forgot
 test "Back doesn't bring back work that was forgotten in the other language" {
   set_time_limit(120s)
   tab = open_with("s1^5")
-  for target in ["Tiếng Việt", "Bài đã làm", "Xóa bài của tôi", "Xóa hết"] { tab.click(target) }
+  tab.click("Tiếng Việt")
+  expect tab.value("Các từ bện") == "s1^5"
+  forget_in(tab)
   tab.back()
   expect tab.value(css("textarea")).ends_with(full_twist)
   expect not all_stored(tab).contains("s1^5")

@@ -51,26 +51,46 @@ pub fn erase(tab: BrowserTab) {
   tab.press("backspace")
 }
 
+// The helpers below work in whichever language a tab is in.
+table Language | examples: Str | earlier_work: Str | forget: Str       | agree: Str      | copy_link: Str {
+  english      | "Examples"    | "Earlier work"    | "Forget my work"  | "Forget it all" | "Copy link"
+  vietnamese   | "Ví dụ"       | "Bài đã làm"      | "Xóa bài của tôi" | "Xóa hết"       | "Chép link"
+}
+
+// Each language has a link to the other.
+fn language_of(tab: BrowserTab) -> Language {
+  if tab.is_visible("Tiếng Việt") { :english } else { :vietnamese }
+}
+
+pub fn open_examples(tab: BrowserTab) { tab.click(language_of(tab).examples) }
+
 pub fn choose(tab: BrowserTab, example: Str) {
-  tab.click("Examples")
+  open_examples(tab)
   tab.click(role(:menuitem, example))
 }
 
 // The captions in Earlier work.
-pub fn listed(tab: BrowserTab, menu: Str = "Earlier work") -> List<Text> {
-  tab.click(menu)
+pub fn listed(tab: BrowserTab) -> List<Text> {
+  tab.click(language_of(tab).earlier_work)
   captions = tab.texts(css(".sheet-caption"))
   tab.press("escape")
   captions
 }
 
-// Its fragment is {"text":"s3"}.
-pub const link_to_s3 = "/#%7B%22text%22%3A%22s3%22%7D"
+pub fn forget_in(tab: BrowserTab) {
+  language = language_of(tab)
+  tab.click(language.earlier_work)
+  tab.click(role(:menuitem, language.forget))
+  tab.click(language.agree)
+}
 
 pub fn link_from(tab: BrowserTab) -> Text {
-  tab.click("Copy link")
+  tab.click(language_of(tab).copy_link)
   "/#{tab.copied()?.cut('#').1 else panic("a link has been copied")}"
 }
+
+// Its fragment is {"text":"s3"}.
+pub const link_to_s3 = "/#%7B%22text%22%3A%22s3%22%7D"
 
 pub fn number_in(tab: BrowserTab, selector: Str, attribute: Str) -> F64 {
   tab.attribute(css(selector), attribute)?.to_float() else panic("{selector} has no {attribute}")

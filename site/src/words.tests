@@ -1,6 +1,6 @@
 // What the page says in Vietnamese, wherever a wrong word or a swapped number would mislead.
 import test_tabs { BrowserTab, css, wait }
-import ./page_helpers { open_with }
+import ./page_helpers { forget_in, open_with }
 
 with test_tabs
 
@@ -110,7 +110,7 @@ test "a warning stays on the page if forgetting may not have reached everything"
   tab = open_in_vietnamese("s1^5")
   tab.resize(390, 800)
   tab.set_storage_full(true)
-  for target in ["Bài đã làm", "Xóa bài của tôi", "Xóa hết"] { tab.click(target) }
+  forget_in(tab)
   wait(2m)
 
   // "Other tabs and saved work may not have been cleared."
